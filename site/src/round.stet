@@ -1,0 +1,146 @@
+// The player's attempt at one crossing: what she has heard, and where she has put each whale.
+import json { Json }
+import ./crossing { Crossing, Seed }
+import ./sea { Sea }
+import ./song { Song }
+import ./whale { Whale }
+
+// The crossing is private. Other files get a song only by spending a listen on it, and get the
+// route only after the reveal, so no view can draw the answer early.
+pub type Round {
+  crossing: Crossing,
+  // A whale is in here once for each time that it has been heard.
+  pub readonly heard: List<Whale>,
+  // The whale that the player has put at each stop, with the Elder at stop 0.
+  pub readonly guess: List<Whale?>,
+  pub readonly is_revealed: Bool,
+}
+  // Replays are limited, and the original is heard first.
+  // allow(slow-guard): there are only eight whales.
+  claim every whale in Whale.all {
+    @heard.count(it => it == whale) <= listens_allowed(@crossing.sea, whale)
+  }
+  claim @heard.is_empty() or @heard[0] == :elder
+  claim @guess.size == @crossing.route.size and @guess[0] == some(:elder)
+  // allow(slow-guard): a route has at most seven stops.
+  claim every placed in @guess {
+    if placed is some(whale) { @crossing.route.has(whale) }
+  }
+  // No whale is at two stops.
+  // allow(slow-guard): a route has at most seven stops.
+  claim every later, placed in @guess {
+    every earlier in 0..later { placed is none or @guess[earlier] != placed }
+  }
+  claim if @is_revealed { not @guess.has(none) }
+
+pub Round is Json
+
+pub fn listens_allowed(sea: Sea, whale: Whale) -> Int {
+  if whale == :elder { sea.elder_listens } else { sea.listens }
+}
+
+pub fn Round.new(sea: Sea, seed: Seed) -> Round {
+  claim result.sea() == sea and result.seed() == seed
+  claim result.heard.is_empty() and not result.is_revealed
+
+  guess = List.filled_by(sea.stops + 1, stop => if stop == 0 { some(Whale.elder) } else { none })
+  Round { crossing: Crossing(sea, seed), heard: [], guess, is_revealed: false }
+}
+
+pub fn Round.sea(self) -> Sea { @crossing.sea }
+pub fn Round.seed(self) -> Seed { @crossing.seed }
+pub fn Round.singers(self) -> List<Whale> { @crossing.singers() }
+pub fn Round.stop_of(self, whale: Whale) -> Int? { @guess.find(some(whale)) }
+pub fn Round.empty_stops(self) -> Int { @guess.count(placed => placed is none) }
+
+pub fn Round.listens_left(self, whale: Whale) -> Int {
+  claim result >= 0
+
+  listens_allowed(@sea(), whale) - @heard.count(it => it == whale)
+}
+
+pub fn Round.can_listen(self, whale: Whale) -> Bool {
+  not @is_revealed
+    and @crossing.route.has(whale)
+    and @listens_left(whale) > 0
+    and (whale == :elder or not @heard.is_empty())
+}
+
+// Spends a listen, and returns the whale's own version of the song.
+pub fn Round.listen(edit self, whale: Whale) -> Song? {
+  claim result == if (old self).can_listen(whale) { @crossing.song_of(whale) } else { none }
+  claim if result is none {
+    identical(self, old self)
+  } else {
+    identical(self, Round { ..old self, heard: old @heard + [whale] })
+  }
+
+  if not @can_listen(whale) { return none }
+  @heard.push(whale)
+  @crossing.song_of(whale)
+}
+
+pub fn Round.can_move(self, whale: Whale) -> Bool {
+  not @is_revealed and whale != :elder and @crossing.route.has(whale)
+}
+
+// Puts a whale at a stop. Any whale that's there changes places with it, which may be off the
+// route.
+pub fn Round.place(edit self, whale: Whale, stop: Int) {
+  spec is_allowed = (old self).can_move(whale) and 1 <= stop < old @guess.size
+  claim if is_allowed { @guess[stop] == some(whale) } else { identical(self, old self) }
+  claim every other, placed in old @guess {
+    other == stop or placed == some(whale) or @guess[other] == placed
+  }
+
+  claim identical(self, Round { ..old self, guess: @guess })
+
+  if not @can_move(whale) or not (1 <= stop < @guess.size) { return }
+  match @stop_of(whale) {
+    some(from) => @guess.swap(from, stop)
+    none => @guess[stop] = whale
+  }
+}
+
+pub fn Round.take_off_route(edit self, whale: Whale) {
+  claim if (old self).can_move(whale) { @stop_of(whale) is none } else { identical(self, old self) }
+  claim identical(self, Round { ..old self, guess: @guess })
+
+  if @can_move(whale) and @stop_of(whale) is some(stop) { @guess[stop] = none }
+}
+
+// Returns false if a stop is still empty, or if the round is already over.
+pub fn Round.finish(edit self) -> Bool {
+  claim result == (not old @is_revealed and not (old @guess).has(none))
+  claim identical(self, Round { ..old self, is_revealed: result or old @is_revealed })
+
+  if @is_revealed or @guess.has(none) { return false }
+  @is_revealed = true
+  true
+}
+
+pub fn Round.answer(self) -> Crossing? {
+  claim result == if @is_revealed { some(@crossing) } else { none }
+
+  if @is_revealed { @crossing } else { none }
+}
+
+// How many singers were put at their true stops. It's none until the reveal.
+pub fn Round.score(self) -> Int? {
+  claim (result is none) == not @is_revealed
+  claim if result is some(score) {
+    (score == @sea().stops) == every stop, whale in @crossing.route { @guess[stop] == some(whale) }
+  }
+
+  answer = try @answer()
+  var score = 0
+  for stop in 1..answer.route.size {
+    invariant score < stop
+    invariant (score == stop - 1)
+      == every done in 1..stop { @guess[done] == some(answer.route[done]) }
+
+    if @guess[stop] == some(answer.route[stop]) { score += 1 }
+  }
+
+  score
+}
