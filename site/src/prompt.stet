@@ -1,0 +1,23 @@
+// The bar that says what's happening, or what to do next.
+import icons { Icon }
+import ./game
+import ./playback
+
+pub view Prompt() {
+  <div class="prompt">
+    <p role="status" class.warning={playback.is_sound_missing}>{@advice}</p>
+    if playback.is_playing {
+      <button on.click={playback.stop()}><Icon name={icons.square}/>"Stop"</button>
+    }
+  </div>
+}
+
+live advice = if playback.is_sound_missing {
+  "This browser wouldn't play any sound, so no listen was spent. Try again, or try another browser."
+} else if playback.singer is some(whale) {
+  "{whale.title} is singing…"
+} else if game.round.heard.is_empty() {
+  "Turn your sound on, and listen to the Elder, who sings the original."
+} else {
+  "Now hear the others. The more a song has changed, the farther it has traveled."
+}

@@ -1,0 +1,58 @@
+.singers {
+  display: grid;
+  grid-template-columns: repeat(auto-fit, minmax(9.5rem, 1fr));
+  gap: 0.625rem;
+  margin: 0;
+  padding: 0;
+  list-style: none;
+}
+
+.singer {
+  display: grid;
+  grid-template-columns: 4.25rem 1fr;
+  align-content: start;
+  align-items: center;
+  gap: 0 0.625rem;
+  margin: 0;
+  padding: 0.75rem;
+  border: 1px solid var(--line);
+  border-radius: 0.875rem;
+  background: var(--panel);
+  transition: border-color 0.3s, box-shadow 0.3s;
+}
+
+.singer.singing {
+  border-color: var(--whale);
+  box-shadow: 0 0 1.75rem -0.5rem var(--whale);
+}
+
+.portrait { grid-row: 1 / 3; }
+h2 { margin: 0; color: var(--whale); font-size: 1.125rem; line-height: 1.3; white-space: nowrap; }
+
+.listens {
+  display: flex;
+  flex-wrap: wrap;
+  grid-area: 2 / 2;
+  align-items: center;
+  gap: 0 0.4rem;
+  margin: 0;
+  color: var(--muted-foreground);
+  font-size: 0.8125rem;
+}
+
+.pips { display: flex; gap: 3px; }
+.pips i { width: 7px; height: 7px; border: 1px solid var(--whale); border-radius: 50%; background: var(--whale); }
+.pips .spent { background: none; opacity: 0.5; }
+
+.listen {
+  grid-column: 1 / -1;
+  margin-top: 0.625rem;
+  border-color: color-mix(in srgb, var(--whale) 45%, transparent);
+  background: color-mix(in srgb, var(--whale) 14%, transparent);
+  color: var(--whale);
+}
+
+.listen[aria-disabled="true"] { opacity: 0.4; cursor: not-allowed; }
+.listen[aria-disabled="false"]:hover { background: color-mix(in srgb, var(--whale) 28%, transparent); }
+.singing .listen { opacity: 1; }
+.listen.first, .listen.first:hover { background: var(--whale); color: var(--abyss); }

@@ -1,0 +1,76 @@
+import test_tabs { css, open_tab, wait }
+import ./helpers { FakeSpeaker, advice, listen, open_crossing, played, wait_for_quiet }
+import ./speaker { Speaker }
+
+with test_tabs, Speaker = FakeSpeaker {}
+
+test "the whales are listed by name, and each sings its own version" {
+  tab = open_crossing()
+  expect tab.texts(css(".singer h2")) == ["The Elder", "Alba", "Coral", "Ember"]
+  for name in ["The Elder", "Alba", "Coral", "Ember"] { listen(tab, name) }
+  expect played() == [
+    "The Elder: fall . trill . . growl . .",
+    "Alba: fall . trill . trill . growl . .",
+    "Coral: fall . trill . trill . rise . .",
+    "Ember: fall . trill . growl . .",
+  ]
+}
+
+test "the others can't be heard until the Elder has been" {
+  tab = open_crossing()
+  expect tab.is_disabled("Listen to Alba") and tab.is_enabled("Listen to The Elder")
+  tab.press_in("Listen to Alba", "enter")
+  expect played().is_empty()
+  listen(tab, "The Elder")
+  expect tab.is_enabled("Listen to Alba")
+}
+
+test "listens run out, and neither a reload nor a second tab brings more" {
+  tab = open_crossing()
+  other = open_tab("/")
+  listen(tab, "The Elder")
+  for _ in 0..3 { listen(tab, "Coral") }
+  listen(other, "Coral")
+  tab.reload()
+  for each_tab in [tab, other] {
+    expect each_tab.texts(css(".listens")) == ["5 left", "4 left", "0 left", "4 left"]
+    expect each_tab.count(css(".pips .spent")) == 5
+    expect each_tab.is_disabled("Listen to Coral")
+    each_tab.press_in("Listen to Coral", "enter")
+  }
+
+  expect played().size == 5
+}
+
+test "pressing twice, or during a song, spends nothing more" {
+  tab = open_crossing()
+  tab.double_click("Listen to The Elder")
+  wait(2s)
+  tab.press_in("Listen to Alba", "enter")
+  expect advice(tab) == "The Elder is singing…"
+  expect tab.texts(css(".singing h2")) == ["The Elder"]
+  wait_for_quiet(tab)
+  expect tab.texts(css(".listens")) == ["5 left", "4 left", "4 left", "4 left"]
+  expect played().size == 1 and tab.count(css(".singing")) == 0
+}
+
+test "Stop ends a song at once, and its listen stays spent" {
+  tab = open_crossing()
+  tab.click("Listen to The Elder")
+  wait(1s)
+  hushes = Speaker.hush.calls.size
+  tab.click("Stop")
+  expect Speaker.hush.calls.size == hushes + 1 and tab.count(css(".singing")) == 0
+  expect tab.texts(css(".listens"))[0] == "5 left" and tab.is_enabled("Listen to Alba")
+}
+
+test "a browser that makes no sound costs no listen, and the page says so" {
+  tab = open_crossing()
+  Speaker.wake.answer_next(each(:unavailable, :timed_out))
+  tab.click("Listen to The Elder")
+  wait(3s)
+  expect advice(tab).starts_with("This browser wouldn't play any sound")
+  expect tab.texts(css(".listens"))[0] == "6 left"
+  tab.click("Listen to The Elder")
+  expect advice(tab) == "The Elder is singing…"
+}
