@@ -9,6 +9,7 @@
   --right: #7fe3b0;
   --wrong: #ff9d8f;
   --radius: 0.6rem;
+  --font-size: 0.9375rem;
   --font-heading: "Iowan Old Style", "Palatino Linotype", Palatino, Georgia, serif;
 }
 
@@ -23,6 +24,7 @@ main {
   gap: 0.75rem;
   max-width: 78rem;
   margin: 0 auto;
+  background: none;
   padding: 1.25rem clamp(0.625rem, 2.5vw, 1.5rem) 1rem;
 }
 

@@ -1,4 +1,5 @@
 // A listening puzzle: put the versions of a whale's song in the order that it traveled.
+import ./chart { Chart }
 import ./prompt { Prompt }
 import ./singers { Singers }
 import ./speaker { Speaker, WebAudio }
@@ -15,6 +16,7 @@ view Page() {
         </p>
       </hgroup>
     </header>
+    <Chart/>
     <Singers/>
     <Prompt/>
   </main>

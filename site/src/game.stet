@@ -24,3 +24,6 @@ pub action listen(whale: Whale) {
   phrases = @saved.change(it => it.listen(whale)) else return
   playback.play([Excerpt { voice: whale, phrases }])
 }
+
+pub fn place(whale: Whale, stop: Int) { @saved.change(it => it.place(whale, stop)) }
+pub fn take_off_route(whale: Whale) { @saved.change(it => it.take_off_route(whale)) }

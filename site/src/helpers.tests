@@ -53,3 +53,21 @@ pub fn played() -> List<Text> {
 fn spell(sounds: [Sound]) -> Text {
   sounds.map(sound => if sound is :moan(moan) { "{moan.name}" } else { "." }).join(" ")
 }
+
+pub fn place_all(tab: BrowserTab, names: [Str]) {
+  for index, name in names { tab.click("Put {name} at stop {index + 1}") }
+}
+
+// The whales on the chart from west to east, by where they're drawn.
+pub fn on_chart(tab: BrowserTab) -> List<Text> {
+  var drawn = List<(F64, Text)>()
+  for whale in Whale.all {
+    token = css(".token[aria-label^='{whale.title} at']")
+    if tab.count(token) == 0 { continue }
+    style = tab.attribute(token, "style") else ""
+    left = (style.cut_text("left:").1 else "").cut('%').0.trim().to_float() else panic("no left")
+    drawn.push((left, tab.name_of(token)))
+  }
+
+  drawn.sorted_by(((left, _)) => left.to_int_clamped()).map(((_, name)) => name)
+}

@@ -18,6 +18,10 @@ live advice = if playback.is_sound_missing {
   "{whale.title} is singing…"
 } else if game.round.heard.is_empty() {
   "Turn your sound on, and listen to the Elder, who sings the original."
+} else if game.round.empty_stops() == game.round.sea().stops {
+  "Now hear the others, and give each a stop. One change from the original is stop 1, two is stop 2…"
+} else if game.round.empty_stops() > 0 {
+  "{game.round.empty_stops().with_noun("whale", "whales")} still to place."
 } else {
-  "Now hear the others. The more a song has changed, the farther it has traveled."
+  "Every whale has a stop. Is that the way the song went?"
 }

@@ -56,3 +56,22 @@ h2 { margin: 0; color: var(--whale); font-size: 1.125rem; line-height: 1.3; whit
 .listen[aria-disabled="false"]:hover { background: color-mix(in srgb, var(--whale) 28%, transparent); }
 .singing .listen { opacity: 1; }
 .listen.first, .listen.first:hover { background: var(--whale); color: var(--abyss); }
+
+.stops, .origin { grid-column: 1 / -1; height: 2rem; margin: 0.5rem 0 0; }
+.origin { color: var(--muted-foreground); font-size: 0.8125rem; line-height: 2rem; text-align: center; }
+.stops { display: flex; gap: 2px; }
+
+.stops button {
+  flex: 1;
+  min-width: 0;
+  height: 100%;
+  padding: 0;
+  border: 1px dashed #4a6f8a;
+  border-radius: 1rem;
+  background: none;
+  box-shadow: none;
+}
+
+.stops button:hover { border-color: var(--whale); }
+.stops .taken { border: 1px solid var(--line); color: #7f9bb0; }
+.stops [aria-pressed="true"] { border-color: var(--whale); background: var(--whale); color: var(--abyss); font-weight: 700; }

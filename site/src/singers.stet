@@ -1,4 +1,4 @@
-// A card for each whale, from which the player listens to it.
+// A card for each whale, from which the player listens to it and puts it on the route.
 import icons { Icon }
 import ./figure { Figure }
 import ./game
@@ -18,6 +18,11 @@ view Card(whale: Whale) {
     <h2>{whale.title}</h2>
     <ListenButton whale={whale}/>
     <Listens whale={whale}/>
+    if whale == :elder {
+      <p class="origin">"Sings the original"</p>
+    } else {
+      <StopButtons whale={whale}/>
+    }
   </li>
 }
 
@@ -44,4 +49,21 @@ view Listens(whale: Whale) {
     </span>
     "{@left} left"
   </p>
+}
+
+// Pressing the stop that a whale is already at takes it off the route.
+view StopButtons(whale: Whale) {
+  <div class="stops" role="group" aria-label="{whale.title}'s stop">
+    for stop in 1..=game.round.sea().stops {
+      is_here = game.round.stop_of(whale) == stop
+      <button
+        class.taken={game.round.guess.get(stop) is some(some(_))}
+        aria-label="Put {whale.title} at stop {stop}"
+        aria-pressed={is_here}
+        on.click={if is_here { game.take_off_route(whale) } else { game.place(whale, stop) }}
+      >
+        "{stop}"
+      </button>
+    }
+  </div>
 }

@@ -1,0 +1,72 @@
+.chart {
+  --grid: rgb(160 210 240 / 0.06);
+  position: relative;
+  height: clamp(14.5rem, min(100dvh - 29.5rem, 36vw), 27rem);
+  overflow: hidden;
+  border: 1px solid var(--line);
+  border-radius: 1rem;
+  background:
+    linear-gradient(var(--grid) 1px, transparent 0) center / 5rem 5rem,
+    linear-gradient(90deg, var(--grid) 1px, transparent 0) center / 5rem 5rem,
+    radial-gradient(120% 130% at 30% 40%, var(--water), #051627);
+  container-type: inline-size;
+  isolation: isolate;
+  user-select: none;
+}
+
+.sea-lagoon { --water: #0b4a5c; --shallows: #5fe6d8; --land: #2c5f52; --shore: #e6d9a8; }
+.sea-strait { --water: #0e403f; --shallows: #8fd68a; --land: #34492e; --shore: #b9c98f; }
+.sea-deep { --water: #10295a; --shallows: #6f9dff; --land: #33344f; --shore: #b0a8d0; }
+.sea-ice { --water: #1b3d57; --shallows: #cdeeff; --land: #5b7f99; --shore: #f0faff; }
+
+.route { position: absolute; inset: 0; width: 100%; height: 100%; }
+
+.route path {
+  fill: none;
+  stroke: #cfe9f5;
+  stroke-width: 2.5;
+  stroke-dasharray: 0 9;
+  stroke-linecap: round;
+  opacity: 0.6;
+  vector-effect: non-scaling-stroke;
+}
+
+.stop, .token { position: absolute; translate: -50% -50%; }
+
+.stop {
+  display: grid;
+  place-items: center;
+  width: clamp(2.25rem, 5cqw, 3.5rem);
+  aspect-ratio: 1;
+  border: 1.5px dashed #9cc4d8;
+  border-radius: 50%;
+  background: var(--panel);
+  color: #cfe9f5;
+  font: clamp(1rem, 2cqw, 1.5rem) var(--font-heading);
+  transition: opacity 0.3s, scale 0.2s;
+}
+
+.stop.taken { opacity: 0; }
+.token { z-index: 2; width: clamp(3.75rem, 11cqw, 8.25rem); }
+
+.name {
+  position: absolute;
+  top: 96%;
+  left: 50%;
+  padding: 0 0.5em;
+  border-radius: 1em;
+  background: rgb(4 17 31 / 0.7);
+  font-size: clamp(0.6875rem, 1.2cqw, 0.875rem);
+  white-space: nowrap;
+  translate: -50%;
+}
+
+.name b { margin-right: 0.4em; color: #fff; }
+
+@media (prefers-reduced-motion: no-preference) {
+  .route path { animation: flow 1.2s linear infinite; }
+  .token { animation: arrive 0.5s ease-out; transition: left 0.8s ease-in-out, top 0.8s ease-in-out; }
+}
+
+@keyframes flow { to { stroke-dashoffset: -9; } }
+@keyframes arrive { from { opacity: 0; translate: -90% -30%; } }

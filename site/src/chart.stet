@@ -1,0 +1,51 @@
+// The chart of the sea, with the route across it and the whales that have been put on that.
+import ./figure { Figure }
+import ./game
+import ./geography { leg, place_name, spot }
+import ./scenery { Scenery }
+import ./whale { Whale }
+
+live sea = game.round.sea()
+
+pub view Chart() {
+  <section id="chart" class="chart sea-{@sea.name}" aria-label="The route" key={@sea}>
+    <Scenery sea={@sea}/>
+    <svg class="route" viewBox="0 0 100 100" preserveAspectRatio="none" aria-hidden="true">
+      for stop in 1..=@sea.stops { <path d={leg(@sea, stop)}/> }
+    </svg>
+    for stop in 1..=@sea.stops { <Stop stop={stop}/> }
+
+    // These are in a fixed order, so that a whale keeps its element and swims to its new stop.
+    for whale in Whale.all {
+      if game.round.stop_of(whale) is some(stop) { <Token whale={whale} stop={stop}/> }
+    }
+  </section>
+}
+
+view Stop(stop: Int) {
+  <div
+    class="stop"
+    class.taken={game.round.guess.get(stop) is some(some(_))}
+    style.left="{spot(@sea, stop).x}%"
+    style.top="{spot(@sea, stop).y}%"
+    aria-hidden="true"
+  >
+    "{stop}"
+  </div>
+}
+
+view Token(whale: Whale, stop: Int) {
+  <div
+    class="token"
+    role="img"
+    aria-label="{whale.title} at {place_name(@sea, stop)}"
+    style.left="{spot(@sea, stop).x}%"
+    style.top="{spot(@sea, stop).y}%"
+  >
+    <Figure whale={whale}/>
+    <span class="name" style.color={whale.color}>
+      if stop > 0 { <b>"{stop}"</b> }
+      {whale.title}
+    </span>
+  </div>
+}

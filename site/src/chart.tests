@@ -1,0 +1,27 @@
+import test_tabs { css }
+import ./helpers { FakeSpeaker, advice, listen, on_chart, open_crossing, place_all }
+import ./speaker { Speaker }
+
+with test_tabs, Speaker = FakeSpeaker {}
+
+test "a number puts a whale at that stop, and the prompt counts down" {
+  tab = open_crossing()
+  listen(tab, "The Elder")
+  expect on_chart(tab) == ["The Elder at Cradle Bay"]
+  tab.click("Put Alba at stop 3")
+  expect advice(tab) == "2 whales still to place."
+  tab.click("Put Ember at stop 1")
+  expect advice(tab) == "1 whale still to place."
+  expect on_chart(tab) == ["The Elder at Cradle Bay", "Ember at Glow Reef", "Alba at Moon Atoll"]
+  expect tab.texts(css(".stop:not(.taken)")) == ["2"]
+  expect tab.texts(css(".stops [aria-pressed=true]")) == ["3", "1"]
+}
+
+test "a stop that's taken swaps two whales, and a whale's own stop takes it off" {
+  tab = open_crossing()
+  place_all(tab, ["Alba", "Coral", "Ember"])
+  tab.click("Put Ember at stop 1")
+  tab.click("Put Coral at stop 2")
+  tab.reload()
+  expect on_chart(tab) == ["The Elder at Cradle Bay", "Ember at Glow Reef", "Alba at Moon Atoll"]
+}
