@@ -1,6 +1,8 @@
 // A listening puzzle: put the versions of a whale's song in the order that it traveled.
 import ./chart { Chart }
+import ./game
 import ./prompt { Prompt }
+import ./reveal { Reveal }
 import ./singers { Singers }
 import ./speaker { Speaker, WebAudio }
 
@@ -17,7 +19,7 @@ view Page() {
       </hgroup>
     </header>
     <Chart/>
-    <Singers/>
+    if game.answer is some(answer) { <Reveal answer={answer}/> } else { <Singers/> }
     <Prompt/>
   </main>
 }

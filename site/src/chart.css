@@ -23,13 +23,18 @@
 
 .route path {
   fill: none;
-  stroke: #cfe9f5;
+  color: #cfe9f5;
+  stroke: currentColor;
   stroke-width: 2.5;
   stroke-dasharray: 0 9;
   stroke-linecap: round;
   opacity: 0.6;
   vector-effect: non-scaling-stroke;
 }
+
+.revealed { height: 14.5rem; }
+.revealed .route path { stroke-width: 4; opacity: 0.9; }
+.revealed .token { max-width: 5.5rem; }
 
 .stop, .token { position: absolute; translate: -50% -50%; }
 

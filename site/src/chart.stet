@@ -7,17 +7,30 @@ import ./whale { Whale }
 
 live sea = game.round.sea()
 
+// The chart shows the player's guess until the reveal, and then the truth.
+fn shown_stop(whale: Whale) -> Int? {
+  if game.answer is some(answer) { answer.route.find(whale) } else { game.round.stop_of(whale) }
+}
+
 pub view Chart() {
-  <section id="chart" class="chart sea-{@sea.name}" aria-label="The route" key={@sea}>
+  <section
+    id="chart"
+    class="chart sea-{@sea.name}"
+    class.revealed={game.round.is_revealed}
+    aria-label="The route"
+    key={@sea}
+  >
     <Scenery sea={@sea}/>
     <svg class="route" viewBox="0 0 100 100" preserveAspectRatio="none" aria-hidden="true">
-      for stop in 1..=@sea.stops { <path d={leg(@sea, stop)}/> }
+      for stop in 1..=@sea.stops {
+        <path d={leg(@sea, stop)} style.color={game.answer?.route[stop].color}/>
+      }
     </svg>
     for stop in 1..=@sea.stops { <Stop stop={stop}/> }
 
     // These are in a fixed order, so that a whale keeps its element and swims to its new stop.
     for whale in Whale.all {
-      if game.round.stop_of(whale) is some(stop) { <Token whale={whale} stop={stop}/> }
+      if shown_stop(whale) is some(stop) { <Token whale={whale} stop={stop}/> }
     }
   </section>
 }

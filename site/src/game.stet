@@ -12,6 +12,7 @@ live saved = storage.slot("logbook", @first_logbook)
 
 pub live logbook = @saved.value
 pub live round = @logbook.voyage(@logbook.sea).round
+pub live answer = @round.answer()
 
 // Six digits are plenty, and are short enough to read out.
 fn new_seed() -> Seed { u32(Random.below(1_000_000)) }
@@ -27,3 +28,14 @@ pub action listen(whale: Whale) {
 
 pub fn place(whale: Whale, stop: Int) { @saved.change(it => it.place(whale, stop)) }
 pub fn take_off_route(whale: Whale) { @saved.change(it => it.take_off_route(whale)) }
+
+pub fn finish() {
+  playback.stop()
+  if @saved.change(it => it.finish()) { Window.focus("verdict") }
+}
+
+pub fn begin_another() {
+  playback.stop()
+  seed = new_seed()
+  @saved.change(it => it.begin(seed))
+}

@@ -9,6 +9,11 @@ pub view Prompt() {
     if playback.is_playing {
       <button on.click={playback.stop()}><Icon name={icons.square}/>"Stop"</button>
     }
+    if not game.round.is_revealed {
+      <button class="primary" disabled={game.round.empty_stops() > 0} on.click={game.finish()}>
+        "Reveal"
+      </button>
+    }
   </div>
 }
 
@@ -16,6 +21,8 @@ live advice = if playback.is_sound_missing {
   "This browser wouldn't play any sound, so no listen was spent. Try again, or try another browser."
 } else if playback.singer is some(whale) {
   "{whale.title} is singing…"
+} else if game.round.is_revealed {
+  "That's the way the song went."
 } else if game.round.heard.is_empty() {
   "Turn your sound on, and listen to the Elder, who sings the original."
 } else if game.round.empty_stops() == game.round.sea().stops {

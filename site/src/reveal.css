@@ -1,0 +1,43 @@
+.reveal { overflow: hidden; border: 1px solid var(--line); border-radius: 1rem; background: var(--panel); }
+
+header {
+  display: flex;
+  flex-wrap: wrap;
+  align-items: center;
+  justify-content: space-between;
+  gap: 0.5rem 1.5rem;
+  padding: 0.75rem 1rem;
+}
+
+h2 { margin: 0; outline: none; color: #f3efe2; font-size: 1.5rem; }
+header p { margin: 0; color: #a9c3d6; font-size: 0.875rem; }
+.next { display: flex; flex-wrap: wrap; gap: 0.5rem; }
+ol { margin: 0; padding: 0; list-style: none; }
+
+.version {
+  display: grid;
+  grid-template-columns: 12rem minmax(0, 1fr) 16rem;
+  gap: 0 0.75rem;
+  margin: 0;
+  padding: 0 1rem;
+  box-shadow: inset 0 1px rgb(160 210 240 / 0.09);
+}
+
+.who { display: grid; grid-template-columns: 3.5rem auto; align-content: center; align-items: center; gap: 0 0.625rem; }
+.who > :global(svg) { grid-row: 1 / 3; }
+h3 { margin: 0; color: var(--whale); font-size: 1.125rem; line-height: 1.25; }
+
+.guess { display: flex; align-items: center; gap: 0.2rem; margin: 0; color: #a9c3d6; font-size: 0.8125rem; white-space: nowrap; }
+.right { color: var(--right); }
+.wrong { color: var(--wrong); }
+
+.what { display: flex; align-items: center; justify-content: space-between; gap: 0.625rem; }
+.what p { margin: 0; font-size: 0.875rem; line-height: 1.3; }
+
+@media (max-width: 60rem) {
+  .version { grid-template-columns: auto minmax(0, 1fr); padding: 0.625rem 0.5rem 0.375rem; row-gap: 0.375rem; }
+  .who { grid-template-columns: 2.5rem 6rem; column-gap: 0.375rem; }
+  .what { grid-area: 1 / 2; }
+  .what p { font-size: 0.8125rem; }
+  .version > :global(.ribbon) { grid-column: 1 / -1; min-height: 3.5rem; }
+}

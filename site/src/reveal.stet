@@ -1,0 +1,65 @@
+// The answer: every version as a ribbon, in the order that the song traveled.
+import icons { Icon }
+import ./crossing { Crossing }
+import ./figure { Figure }
+import ./game
+import ./ribbon { Ribbon }
+import ./whale { Whale }
+import ./wording { describe_change }
+
+pub view Reveal(answer: Crossing) {
+  score = game.round.score() else return
+
+  <section class="reveal" aria-labelledby="verdict">
+    <header>
+      <hgroup>
+        <h2 id="verdict" tabindex="-1">{verdict(score, answer.sea.stops)}</h2>
+        <p>
+          "Each change has its singer's color, and runs down through everyone who inherited it."
+        </p>
+      </hgroup>
+      <div class="next">
+        <button class="primary" on.click={game.begin_another()}>"New song"</button>
+      </div>
+    </header>
+    <ol>
+      for stop, whale in answer.route key stop {
+        <Version answer={answer} stop={stop} whale={whale}/>
+      }
+    </ol>
+  </section>
+}
+
+fn verdict(score: Int, stops: Int) -> Text {
+  if score == stops { return "You followed the song all the way" }
+  if score == 0 { return "The song went another way" }
+  "You placed {score} of {stops} whales"
+}
+
+view Version(answer: Crossing, stop: Int, whale: Whale) {
+  <li class="version" style.--whale={whale.color}>
+    <div class="who">
+      <Figure whale={whale}/>
+      <h3>{whale.title}</h3>
+      <Guess whale={whale} stop={stop}/>
+    </div>
+    <Ribbon crossing={answer} stop={stop}/>
+    <div class="what">
+      <p>
+        if stop == 0 { "The Elder sang the original." } else { {describe_change(answer, stop)} }
+      </p>
+    </div>
+  </li>
+}
+
+view Guess(whale: Whale, stop: Int) {
+  guessed = game.round.stop_of(whale) else return
+
+  if stop == 0 {
+    <p class="guess">"Start"</p>
+  } else if guessed == stop {
+    <p class="guess right"><Icon name={icons.check}/>"Stop {stop}"</p>
+  } else {
+    <p class="guess wrong"><Icon name={icons.x}/>"Stop {stop}, not {guessed}"</p>
+  }
+}

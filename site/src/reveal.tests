@@ -1,0 +1,87 @@
+import test_tabs { BrowserTab, css, wait }
+import ./helpers { FakeSpeaker, listen, on_chart, open_crossing, place_all }
+import ./speaker { Speaker }
+
+with test_tabs, Speaker = FakeSpeaker {}
+
+fn revealed(guess: [Str]) -> BrowserTab {
+  tab = open_crossing()
+  place_all(tab, guess)
+  tab.click("Reveal")
+  tab
+}
+
+fn in_ribbon(row: Int, selector: Str) -> Text { css(".version:nth-child({row}) {selector}") }
+
+test "there's no reveal while a stop is empty, and no picture of a sound before it" {
+  tab = open_crossing()
+  place_all(tab, ["Ember", "Alba"])
+  expect tab.is_disabled("Reveal")
+  tab.click("Put Coral at stop 3")
+  tab.click("Listen to The Elder")
+  wait(1s)
+  expect tab.count(css(".mark")) == 0
+  tab.click("Reveal")
+  expect tab.count(css(".mark")) > 0 and tab.is_focused(css("#verdict"))
+}
+
+test "the verdict counts the whales that are at their true stops" {
+  (guess, verdict) = each(
+    (["Ember", "Alba", "Coral"], "You followed the song all the way"),
+    (["Ember", "Coral", "Alba"], "You placed 1 of 3 whales"),
+    (["Alba", "Coral", "Ember"], "The song went another way"),
+  )
+  expect revealed(guess).texts(css("#verdict")) == [verdict]
+}
+
+test "the reveal gives the true order, each change, and where the player went wrong" {
+  tab = revealed(["Ember", "Coral", "Alba"])
+  tab.reload()
+  expect tab.texts(css(".version h3")) == ["The Elder", "Ember", "Alba", "Coral"]
+  expect tab.texts(css(".guess")) == ["Start", "Stop 1", "Stop 2, not 3", "Stop 3, not 2"]
+  expect tab.texts(css(".what p")) == [
+    "The Elder sang the original.",
+    "Ember dropped a click after the high trill.",
+    "Alba repeated the phrase with the high trill.",
+    "Coral turned the low growl into a rising whoop.",
+  ]
+  expect on_chart(tab) == [
+    "The Elder at Cradle Bay",
+    "Ember at Glow Reef",
+    "Alba at Turtle Cay",
+    "Coral at Moon Atoll",
+  ]
+}
+
+test "each ribbon has its version's moans and clicks, and a band for each change so far" {
+  tab = revealed(["Ember", "Alba", "Coral"])
+  rows = [1, 2, 3, 4]
+  expect rows.map(row => tab.count(in_ribbon(row, ".moan"))) == [3, 3, 4, 4]
+  expect rows.map(row => tab.count(in_ribbon(row, ".mark:not(.dropped) .click"))) == [5, 4, 5, 5]
+  expect rows.map(row => tab.count(in_ribbon(row, ".dropped"))) == [0, 1, 1, 1]
+  expect rows.map(row => tab.count(in_ribbon(row, ".band"))) == [0, 1, 2, 3]
+  expect [2, 3, 4].map(row => tab.attribute(in_ribbon(row, ".band.new"), "fill"))
+    == ["#ffd866", "#ffb38a", "#ff8fa8"]
+  expect tab.name_of(in_ribbon(4, ".phrase:nth-child(2)"))
+    == "Coral's high trill and 1 click, twice"
+}
+
+test "the ribbons line up, on a desk and on a phone" {
+  tab = revealed(["Ember", "Alba", "Coral"])
+  tab.resize(each(1280, 390), 800)
+  last_moans = tab.bounding_boxes(css(".phrase:last-child .moan"))
+  expect last_moans.size == 4 and last_moans.all(box => box.x.is_near(last_moans[0].x, 2.0))
+
+  // Three whales growl, low and level, and Coral's whoop climbs far above that.
+  expect last_moans[3].height > 3.0 * last_moans[2].height
+}
+
+test "a new song starts afresh" {
+  tab = open_crossing()
+  listen(tab, "The Elder")
+  place_all(tab, ["Ember", "Alba", "Coral"])
+  tab.click("Reveal")
+  tab.click("New song")
+  expect tab.texts(css(".listens")) == ["6 left", "4 left", "4 left", "4 left"]
+  expect on_chart(tab) == ["The Elder at Cradle Bay"] and tab.count(css(".mark")) == 0
+}

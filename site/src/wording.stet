@@ -1,0 +1,25 @@
+// Songs and edits, put into words.
+import ./crossing { Crossing }
+import ./song { Phrase }
+
+pub fn describe_phrase(phrase: Phrase) -> Text {
+  clicks = if phrase.clicks == 0 { "no clicks" } else { phrase.clicks.with_noun("click", "clicks") }
+  "{phrase.moan.description} and {clicks}" + if phrase.is_repeated { ", twice" } else { "" }
+}
+
+// What the singer at this stop did, as in "Alba dropped a click after the level hum."
+pub fn describe_change(crossing: Crossing, stop: Int) -> Text {
+  made = crossing.lineage.edits[stop - 1]
+  before = crossing.lineage.versions[stop - 1][made.phrase].moan.description
+  deed = match made.change {
+    :alter_moan(moan) => "turned the {before} into {with_article(moan.description)}"
+    :repeat_phrase => "repeated the phrase with the {before}"
+    :drop_click => "dropped a click after the {before}"
+  }
+
+  "{crossing.route[stop].title} {deed}."
+}
+
+fn with_article(noun: Str) -> Text {
+  if noun.starts_with("a") { "an {noun}" } else { "a {noun}" }
+}
