@@ -14,7 +14,7 @@ test "the browser's own audio plays a song, and stops it" {
   tab.click("Listen to The Elder")
   wait(1s)
   expect advice(tab) == "The Elder is singing…"
-  tab.click("Stop")
+  tab.click("Hush")
   tab.click("Listen to Alba")
   wait(1s)
   expect advice(tab) == "Alba is singing…"

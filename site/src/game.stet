@@ -1,8 +1,9 @@
 // The saved game, and what the player can do to it. The rules are in logbook.stet and below.
 import storage
 import ./crossing { Seed }
+import ./excerpt
 import ./logbook { Logbook }
-import ./playback { Excerpt }
+import ./playback
 import ./whale { Whale }
 
 var first_logbook = Logbook(new_seed())
@@ -23,16 +24,19 @@ pub action listen(whale: Whale) {
 
   if playback.is_playing or not await playback.wake() { return }
   phrases = @saved.change(it => it.listen(whale)) else return
-  playback.play([Excerpt { voice: whale, phrases }])
+  playback.play([excerpt.unseen_song(whale, phrases)])
 }
 
 pub fn place(whale: Whale, stop: Int) { @saved.change(it => it.place(whale, stop)) }
 pub fn take_off_route(whale: Whale) { @saved.change(it => it.take_off_route(whale)) }
 
 pub fn finish() {
-  playback.stop()
-  if @saved.change(it => it.finish()) { Window.focus("verdict") }
+  if not @saved.change(it => it.finish()) { return }
+  Window.focus("verdict")
+  play_every_change()
 }
+
+pub fn play_every_change() { playback.play(excerpt.every_change(@answer else return)) }
 
 pub fn begin_another() {
   playback.stop()

@@ -35,7 +35,7 @@ pub fn open_crossing(sea: Sea = :lagoon, seed: Seed = 13) -> BrowserTab {
 }
 
 pub fn wait_for_quiet(tab: BrowserTab) {
-  expect becomes_true(90s, () => not tab.is_visible("Stop"))
+  expect becomes_true(90s, () => not tab.is_visible("Hush"))
 }
 
 pub fn listen(tab: BrowserTab, name: Str) {

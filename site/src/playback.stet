@@ -1,16 +1,16 @@
 // What's being sung right now. Only one thing plays at a time.
-import ./song { Song, sounds }
+import ./excerpt { Excerpt, Playhead }
+import ./song { sounds }
 import ./speaker { Speaker }
 import ./synth
 import ./whale { Whale }
-
-// Some phrases, and the whale in whose voice they're sung.
-pub data Excerpt { voice: Whale, phrases: Song }
 
 // The wait after each excerpt, while its echo fades.
 const pause = 500ms
 
 pub var singer: Whale? = none
+pub var caption: Text? = none
+pub var playhead: Playhead? = none
 pub var is_sound_missing = false
 
 pub live is_playing = play.running
@@ -28,7 +28,7 @@ pub action play(excerpts: List<Excerpt>) {
   fall_silent()
   if not await wake() { return }
   for excerpt in excerpts { await sing(excerpt) }
-  @singer = none
+  fall_silent()
 }
 
 pub fn stop() {
@@ -40,10 +40,23 @@ fn sing(excerpt: Excerpt) {
   heard = sounds(excerpt.phrases)
   Speaker.play(heard, excerpt.voice)
   @singer = excerpt.voice
-  await sleep(synth.time_to_sing(heard, excerpt.voice) + pause)
+  @caption = excerpt.caption
+  began = Clock.monotonic()
+
+  // Each wait is measured from the start, so that late timers don't add up.
+  starts = synth.starting_times(heard, excerpt.voice)
+  for index, place in excerpt.playheads() {
+    await sleep(starts[index] - (Clock.monotonic() - began))
+    @playhead = place
+  }
+
+  await sleep(synth.time_to_sing(heard, excerpt.voice) + pause - (Clock.monotonic() - began))
+  @playhead = none
 }
 
 fn fall_silent() {
   Speaker.hush()
   @singer = none
+  @caption = none
+  @playhead = none
 }

@@ -6,8 +6,15 @@ import ./playback
 pub view Prompt() {
   <div class="prompt">
     <p role="status" class.warning={playback.is_sound_missing}>{@advice}</p>
-    if playback.is_playing {
-      <button on.click={playback.stop()}><Icon name={icons.square}/>"Stop"</button>
+
+    // One button does both jobs, so that it keeps the keyboard's focus from one to the other.
+    if playback.is_playing or game.round.is_revealed {
+      <button
+        on.click={if playback.is_playing { playback.stop() } else { game.play_every_change() }}
+      >
+        <Icon name={if playback.is_playing { icons.square } else { icons.play }}/>
+        if playback.is_playing { "Hush" } else { "Every change" }
+      </button>
     }
     if not game.round.is_revealed {
       <button class="primary" disabled={game.round.empty_stops() > 0} on.click={game.finish()}>
@@ -18,11 +25,11 @@ pub view Prompt() {
 }
 
 live advice = if playback.is_sound_missing {
-  "This browser wouldn't play any sound, so no listen was spent. Try again, or try another browser."
-} else if playback.singer is some(whale) {
-  "{whale.title} is singing…"
+  "This browser wouldn't play any sound, so no listen was spent. Try again, or try another one."
+} else if playback.caption is some(caption) {
+  caption
 } else if game.round.is_revealed {
-  "That's the way the song went."
+  "Listen as often as you like now. Press any phrase to hear it alone."
 } else if game.round.heard.is_empty() {
   "Turn your sound on, and listen to the Elder, who sings the original."
 } else if game.round.empty_stops() == game.round.sea().stops {

@@ -16,15 +16,25 @@ ol { margin: 0; padding: 0; list-style: none; }
 
 .version {
   display: grid;
-  grid-template-columns: 12rem minmax(0, 1fr) 16rem;
+  grid-template-columns: 10rem minmax(0, 1fr) 19rem;
   gap: 0 0.75rem;
   margin: 0;
   padding: 0 1rem;
+  scroll-margin: 7rem 0 5rem;
   box-shadow: inset 0 1px rgb(160 210 240 / 0.09);
 }
 
-.who { display: grid; grid-template-columns: 3.5rem auto; align-content: center; align-items: center; gap: 0 0.625rem; }
-.who > :global(svg) { grid-row: 1 / 3; }
+.who { display: grid; grid-template-columns: 2.25rem auto; align-content: center; align-items: center; gap: 0 0.625rem; }
+.sing { grid-row: 1 / 3; width: 2.25rem; height: 2.25rem; border-radius: 50%; }
+
+.version button {
+  flex: none;
+  border-color: color-mix(in srgb, var(--whale) 45%, transparent);
+  background: color-mix(in srgb, var(--whale) 14%, transparent);
+  color: var(--whale);
+}
+
+.version button:hover { background: color-mix(in srgb, var(--whale) 28%, transparent); }
 h3 { margin: 0; color: var(--whale); font-size: 1.125rem; line-height: 1.25; }
 
 .guess { display: flex; align-items: center; gap: 0.2rem; margin: 0; color: #a9c3d6; font-size: 0.8125rem; white-space: nowrap; }

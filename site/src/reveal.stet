@@ -1,8 +1,9 @@
 // The answer: every version as a ribbon, in the order that the song traveled.
 import icons { Icon }
 import ./crossing { Crossing }
-import ./figure { Figure }
+import ./excerpt { one_change, whole_song }
 import ./game
+import ./playback
 import ./ribbon { Ribbon }
 import ./whale { Whale }
 import ./wording { describe_change }
@@ -37,9 +38,22 @@ fn verdict(score: Int, stops: Int) -> Text {
 }
 
 view Version(answer: Crossing, stop: Int, whale: Whale) {
-  <li class="version" style.--whale={whale.color}>
+  // The tour of changes may reach a row that's off the screen.
+  task stay_in_view {
+    run while playback.singer == whale
+
+    Window.scroll_into_view("version-{stop}")
+  }
+
+  <li id="version-{stop}" class="version" style.--whale={whale.color}>
     <div class="who">
-      <Figure whale={whale}/>
+      <button
+        class="sing icon"
+        aria-label="Play {whale.title}'s whole song"
+        on.click={playback.play([whole_song(answer, stop)])}
+      >
+        <Icon name={icons.play}/>
+      </button>
       <h3>{whale.title}</h3>
       <Guess whale={whale} stop={stop}/>
     </div>
@@ -48,6 +62,15 @@ view Version(answer: Crossing, stop: Int, whale: Whale) {
       <p>
         if stop == 0 { "The Elder sang the original." } else { {describe_change(answer, stop)} }
       </p>
+      if stop > 0 {
+        <button
+          class="small"
+          aria-label="Hear {whale.title}'s change"
+          on.click={playback.play(one_change(answer, stop))}
+        >
+          <Icon name={icons.ear}/>"Hear"
+        </button>
+      }
     </div>
   </li>
 }

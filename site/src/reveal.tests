@@ -1,5 +1,7 @@
-import test_tabs { BrowserTab, css, wait }
-import ./helpers { FakeSpeaker, listen, on_chart, open_crossing, place_all }
+import test_tabs { BrowserTab, becomes_true, css, wait }
+import ./helpers {
+  FakeSpeaker, advice, listen, on_chart, open_crossing, place_all, played, wait_for_quiet,
+}
 import ./speaker { Speaker }
 
 with test_tabs, Speaker = FakeSpeaker {}
@@ -84,4 +86,68 @@ test "a new song starts afresh" {
   tab.click("New song")
   expect tab.texts(css(".listens")) == ["6 left", "4 left", "4 left", "4 left"]
   expect on_chart(tab) == ["The Elder at Cradle Bay"] and tab.count(css(".mark")) == 0
+}
+
+test "the reveal plays each change on its own, before and after, and can do so again" {
+  tab = revealed(["Ember", "Alba", "Coral"])
+  wait_for_quiet(tab)
+  tour: List<Text> = [
+    "Ember: trill . .",
+    "Ember: trill .",
+    "Alba: trill .",
+    "Alba: trill . trill .",
+    "Coral: growl . .",
+    "Coral: rise . .",
+  ]
+  expect played() == tour
+  tab.click("Every change")
+  wait_for_quiet(tab)
+  expect played() == tour + tour
+}
+
+test "a song, a phrase or a change plays when it's pressed, in place of what was playing" {
+  tab = revealed(["Ember", "Alba", "Coral"])
+  tab.click("Play Alba's whole song")
+  tab.click("Coral's falling cry and 1 click")
+  tab.click("Hear Coral's change")
+  wait_for_quiet(tab)
+  expect played() == [
+    "Ember: trill . .",
+    "Alba: fall . trill . trill . growl . .",
+    "Coral: fall .",
+    "Coral: growl . .",
+    "Coral: rise . .",
+  ]
+}
+
+test "a change lights the phrase in the ribbon above, and then in its singer's" {
+  tab = revealed(["Ember", "Alba", "Coral"])
+  tab.click("Hear Coral's change")
+  wait(800ms)
+  expect advice(tab) == "Before: the phrase as Coral learned it."
+  expect tab.name_of(css(".phrase.playing")) == "Alba's low growl and 2 clicks"
+  wait(2200ms)
+  expect advice(tab) == "After: Coral turned the low growl into a rising whoop."
+  expect tab.name_of(css(".phrase.playing")) == "Coral's rising whoop and 2 clicks"
+  expect tab.count(css(".sounding .moan")) == 1
+  wait(750ms)
+  expect tab.count(css(".sounding .click")) == 1 and tab.count(css(".sounding")) == 1
+}
+
+test "a whole song lights its phrases in turn" {
+  tab = revealed(["Ember", "Alba", "Coral"])
+  tab.click("Play Alba's whole song")
+  for phrase in 1..=3 {
+    expect becomes_true(4s, () => tab.count(in_ribbon(3, ".playing:nth-child({phrase})")) == 1)
+  }
+
+  wait_for_quiet(tab)
+  expect tab.count(css(".playing")) == 0
+}
+
+test "a new song ends the tour of the old one" {
+  tab = revealed(["Ember", "Alba", "Coral"])
+  tab.click("New song")
+  wait(30s)
+  expect played().size == 1 and tab.is_enabled("Listen to The Elder")
 }

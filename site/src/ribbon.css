@@ -1,5 +1,7 @@
 .ribbon { display: flex; min-height: 4.25rem; }
-.phrase { position: relative; flex-basis: 0; min-width: 0; }
+.phrase { position: relative; flex-basis: 0; min-width: 0; height: auto; padding: 0; border-radius: 0.5rem; cursor: pointer; }
+.phrase:hover { background: rgb(255 255 255 / 0.05); }
+.phrase.playing { background: rgb(255 255 255 / 0.08); box-shadow: inset 0 0 0 1px rgb(255 255 255 / 0.45); }
 svg { position: absolute; inset: 0; width: 100%; height: 100%; }
 line, path { vector-effect: non-scaling-stroke; }
 
@@ -11,3 +13,6 @@ line, path { vector-effect: non-scaling-stroke; }
 .moan { fill: currentColor; stroke: currentColor; stroke-linejoin: round; }
 .click { stroke: currentColor; stroke-width: 3.5; stroke-linecap: round; }
 .dropped .click { stroke-width: 2; stroke-dasharray: 0 5; }
+
+.sounding { filter: drop-shadow(0 0 5px currentColor); }
+.sounding * { fill: #fff; stroke: #fff; }

@@ -1,6 +1,8 @@
 // One version of the song, drawn as a ribbon. A moan follows its pitch, and a click is a tick.
 import ./alignment { Mark, column_width, marks }
 import ./crossing { Crossing }
+import ./excerpt { Cell, Playhead, one_phrase }
+import ./playback
 import ./rhythm
 import ./song { Moan }
 import ./wording { describe_phrase }
@@ -27,10 +29,12 @@ view Column(crossing: Crossing, stop: Int, phrase: Int) {
   live width = per_second * column_width(crossing.lineage, phrase)
   live drawn = marks(crossing.lineage, stop, phrase)
   live sung = crossing.lineage.versions[stop][phrase]
+  live cell = Cell { stop, phrase }
 
-  <div
-    class="phrase"
-    role="img"
+  <button
+    class="phrase plain"
+    class.playing={playback.playhead?.cell == @cell}
+    on.click={playback.play([one_phrase(crossing, @cell)])}
     aria-label="{crossing.route[stop].title}'s {describe_phrase(@sung)}"
     style.flex-grow={@width}
   >
@@ -45,10 +49,16 @@ view Column(crossing: Crossing, stop: Int, phrase: Int) {
         />
       }
       for index, mark in @drawn key index {
-        <Shape mark={mark} color={mark.changed_at.map(at => crossing.route[at].color)}/>
+        <Shape
+          mark={mark}
+          color={mark.changed_at.map(at => crossing.route[at].color)}
+          is_sounding={
+            mark.index is some(sound) and playback.playhead == Playhead { cell: @cell, sound }
+          }
+        />
       }
     </svg>
-  </div>
+  </button>
 }
 
 // A stripe behind one singer's change. The stripes of all the ribbons join up, and so show the
@@ -61,10 +71,15 @@ view Band(drawn: [Mark], changed_at: Int, color: Literal, is_new: Bool) {
   <rect class="band" class.new={is_new} x={left} width={right - left} height={height} fill={color}/>
 }
 
-view Shape(mark: Mark, color: Literal?) {
+view Shape(mark: Mark, color: Literal?, is_sounding: Bool) {
   live middle = per_second * (mark.start + mark.end) / 2.0
 
-  <g class="mark" class.dropped={mark.index is none} style.color={color}>
+  <g
+    class="mark"
+    class.dropped={mark.index is none}
+    class.sounding={is_sounding}
+    style.color={color}
+  >
     match mark.sound {
       :moan(moan) => <path class="moan" d={outline(moan, mark)}/>
       :click => <line

@@ -54,12 +54,12 @@ test "pressing twice, or during a song, spends nothing more" {
   expect played().size == 1 and tab.count(css(".singing")) == 0
 }
 
-test "Stop ends a song at once, and its listen stays spent" {
+test "Hush ends a song at once, and its listen stays spent" {
   tab = open_crossing()
   tab.click("Listen to The Elder")
   wait(1s)
   hushes = Speaker.hush.calls.size
-  tab.click("Stop")
+  tab.click("Hush")
   expect Speaker.hush.calls.size == hushes + 1 and tab.count(css(".singing")) == 0
   expect tab.texts(css(".listens"))[0] == "5 left" and tab.is_enabled("Listen to Alba")
 }

@@ -18,7 +18,15 @@ const moan_level = 0.27
 const click_level = 0.42
 
 pub fn time_to_sing(sounds: [Sound], whale: Whale) -> Duration {
-  Duration.from_ms((1000.0 * rhythm.seconds(sounds) / whale.pace).to_int_clamped())
+  at_pace(rhythm.seconds(sounds), whale)
+}
+
+pub fn starting_times(sounds: [Sound], whale: Whale) -> List<Duration> {
+  rhythm.cues(sounds).map(cue => at_pace(cue.start, whale))
+}
+
+fn at_pace(seconds: F64, whale: Whale) -> Duration {
+  Duration.from_ms((1000.0 * seconds / whale.pace).to_int_clamped())
 }
 
 pub fn sing(sounds: [Sound], whale: Whale) -> List<F32> {

@@ -1,0 +1,69 @@
+// The pieces of a crossing that can be played.
+import ./crossing { Crossing }
+import ./song { Song }
+import ./whale { Whale }
+import ./wording { describe_change, describe_phrase }
+
+// One phrase of one ribbon.
+pub data Cell { stop: Int, phrase: Int }
+
+// `drawn_at` is where its first phrase is in the ribbons. Before the reveal it's nowhere.
+pub data Excerpt { voice: Whale, phrases: Song, caption: Text, drawn_at: Cell? = none }
+
+// One sound of a ribbon, by its index in its phrase.
+pub data Playhead { cell: Cell, sound: Int }
+
+// Where each of its sounds is drawn, in the order they're sung.
+pub fn Excerpt.playheads(self) -> List<Playhead> {
+  first = @drawn_at else return []
+  var found = List<Playhead>()
+  for offset, phrase in @phrases {
+    cell = Cell { ..first, phrase: first.phrase + offset }
+    for sound in 0..phrase.sounds().size { found.push(Playhead { cell, sound }) }
+  }
+
+  found
+}
+
+pub fn unseen_song(voice: Whale, take phrases: Song) -> Excerpt {
+  Excerpt { voice, phrases, caption: "{voice.title} is singing…" }
+}
+
+pub fn whole_song(answer: Crossing, stop: Int) -> Excerpt {
+  song = unseen_song(answer.route[stop], answer.lineage.versions[stop])
+  Excerpt { ..song, drawn_at: Cell { stop, phrase: 0 } }
+}
+
+pub fn one_phrase(answer: Crossing, cell: Cell) -> Excerpt {
+  voice = answer.route[cell.stop]
+  phrase = answer.lineage.versions[cell.stop][cell.phrase]
+  caption = "{voice.title}'s {describe_phrase(phrase)}"
+  Excerpt { voice, phrases: [phrase], caption, drawn_at: cell }
+}
+
+// The phrase that was changed at this stop, as it arrived and then as it left.
+pub fn one_change(answer: Crossing, stop: Int) -> List<Excerpt> {
+  require 1 <= stop < answer.route.size
+
+  // The change is heard on its own: one phrase, twice in one voice, with nothing else different.
+  claim result.size == 2 and result[0].voice == result[1].voice
+  claim result[0].phrases.size == 1 and result[1].phrases.size == 1
+  claim result[0].phrases[0].changed(answer.lineage.edits[stop - 1].change)
+    == some(result[1].phrases[0])
+
+  phrase = answer.lineage.edits[stop - 1].phrase
+  before = one_phrase(answer, Cell { stop: stop - 1, phrase })
+  after = one_phrase(answer, Cell { stop, phrase })
+  [
+    Excerpt {
+      ..before,
+      voice: after.voice,
+      caption: "Before: the phrase as {after.voice.title} learned it.",
+    },
+    Excerpt { ..after, caption: "After: {describe_change(answer, stop)}" },
+  ]
+}
+
+pub fn every_change(answer: Crossing) -> List<Excerpt> {
+  List.filled_by(answer.sea.stops, step => one_change(answer, step + 1)).flatten()
+}
