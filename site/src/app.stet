@@ -3,6 +3,7 @@ import ./chart { Chart }
 import ./game
 import ./prompt { Prompt }
 import ./reveal { Reveal }
+import ./seas { Seas }
 import ./singers { Singers }
 import ./speaker { Speaker, WebAudio }
 
@@ -18,8 +19,10 @@ view Page() {
         </p>
       </hgroup>
     </header>
-    <Chart/>
-    if game.answer is some(answer) { <Reveal answer={answer}/> } else { <Singers/> }
-    <Prompt/>
+    <Seas>
+      <Chart/>
+      if game.answer is some(answer) { <Reveal answer={answer}/> } else { <Singers/> }
+      <Prompt/>
+    </Seas>
   </main>
 }

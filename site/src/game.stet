@@ -4,6 +4,7 @@ import ./crossing { Seed }
 import ./excerpt
 import ./logbook { Logbook }
 import ./playback
+import ./sea { Sea }
 import ./whale { Whale }
 
 var first_logbook = Logbook(new_seed())
@@ -17,6 +18,14 @@ pub live answer = @round.answer()
 
 // Six digits are plenty, and are short enough to read out.
 fn new_seed() -> Seed { u32(Random.below(1_000_000)) }
+
+// A song mustn't play on over another crossing, even one that was chosen in another tab.
+task hush_between_crossings {
+  restart on @round.sea(), @round.seed()
+
+  listen.stop()
+  playback.stop()
+}
 
 // A listen is spent only if it can be heard, and never cuts another one short.
 pub action listen(whale: Whale) {
@@ -38,8 +47,9 @@ pub fn finish() {
 
 pub fn play_every_change() { playback.play(excerpt.every_change(@answer else return)) }
 
+pub fn sail_to(sea: Sea) { @saved.change(it => it.sail_to(sea)) }
+
 pub fn begin_another() {
-  playback.stop()
   seed = new_seed()
   @saved.change(it => it.begin(seed))
 }

@@ -21,6 +21,11 @@ pub view Reveal(answer: Crossing) {
       </hgroup>
       <div class="next">
         <button class="primary" on.click={game.begin_another()}>"New song"</button>
+        if score == answer.sea.stops and answer.sea.next() is some(sea) {
+          <button on.click={game.sail_to(sea)}>
+            "On to {sea.title}"<Icon name={icons.arrow_right}/>
+          </button>
+        }
       </div>
     </header>
     <ol>

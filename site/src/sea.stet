@@ -10,3 +10,5 @@ pub table Sea | title: Str       | stops: Size | phrases: Size | listens: Size |
 }
 
 pub Sea is Json
+
+pub fn Sea.next(self) -> Sea? { Sea.all.get(Int(self) + 1) }

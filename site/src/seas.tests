@@ -1,0 +1,63 @@
+import test_tabs { BrowserTab, css, open_tab, wait }
+import ./ear { orders_that_fit }
+import ./helpers { FakeSpeaker, listen, open_crossing, place_all }
+import ./speaker { Speaker }
+
+with test_tabs, Speaker = FakeSpeaker {}
+
+fn sail_to(tab: BrowserTab, title: Str) { tab.click(css(".title", text: title)) }
+
+test "a perfect ear solves every sea from one listen to each whale" {
+  sea = each(Sea.lagoon, Sea.strait, Sea.deep, Sea.ice)
+  tab = open_tab("/")
+  sail_to(tab, sea.title)
+  names = tab.texts(css(".singer h2"))
+  expect names.size == sea.stops + 1
+  for name in names { listen(tab, name) }
+
+  heard = Speaker.play.calls.map(call => call.args.sounds.list())
+  [order] = orders_that_fit(heard[0], heard[1..]) else panic("one order fits")
+  for index, singer in order { tab.click("Put {names[singer + 1]} at stop {index + 1}") }
+  tab.click("Reveal")
+  expect tab.texts(css("#verdict")) == ["You followed the song all the way"]
+}
+
+test "each sea has its own listens, and leaving one stops its song" {
+  tab = open_crossing()
+  tab.click("Listen to The Elder")
+  wait(1s)
+  sail_to(tab, "The Long Ice")
+  expect tab.count(css(".singing")) == 0 and not tab.is_visible("Hush")
+  expect tab.texts(css(".listens")) == ["4 left"] + List<Text>.filled(6, "2 left")
+  sail_to(tab, "Lantern Lagoon")
+  expect tab.texts(css(".listens")) == ["5 left", "4 left", "4 left", "4 left"]
+}
+
+test "leaving a sea in another tab stops its song here" {
+  tab = open_crossing()
+  other = open_tab("/")
+  tab.click("Listen to The Elder")
+  expect tab.is_visible("Hush")
+  sail_to(other, "Kelp Strait")
+  wait(100ms)
+  expect not tab.is_visible("Hush") and tab.count(css(".singer")) == 5
+}
+
+test "a solved crossing is recorded once, and leads on to the next sea" {
+  tab = open_crossing()
+  expect tab.count(css(".record")) == 0
+  place_all(tab, ["Ember", "Alba", "Coral"])
+  tab.click("Reveal")
+  tab.reload()
+  tab.click("On to Kelp Strait")
+  expect tab.texts(css(".record")) == ["1 of 1 solved"]
+  expect tab.texts(css("[aria-selected=true] .title")) == ["Kelp Strait"]
+}
+
+test "a crossing with a mistake is recorded as unsolved" {
+  tab = open_crossing()
+  place_all(tab, ["Ember", "Coral", "Alba"])
+  tab.click("Reveal")
+  expect tab.texts(css(".record")) == ["0 of 1 solved"]
+  expect tab.count(css(".next button", text: "On to Kelp Strait")) == 0
+}
