@@ -13,7 +13,8 @@ var first_logbook = Logbook(new_seed())
 live saved = storage.slot("logbook", @first_logbook)
 
 pub live logbook = @saved.value
-pub live round = @logbook.voyage(@logbook.sea).round
+pub live voyage = @logbook.voyage(@logbook.sea)
+pub live round = @voyage.round
 pub live answer = @round.answer()
 
 // Six digits are plenty, and are short enough to read out.
@@ -38,6 +39,7 @@ pub action listen(whale: Whale) {
 
 pub fn place(whale: Whale, stop: Int) { @saved.change(it => it.place(whale, stop)) }
 pub fn take_off_route(whale: Whale) { @saved.change(it => it.take_off_route(whale)) }
+pub fn write_note(whale: Whale, note: Str) { @saved.change(it => it.write_note(whale, note)) }
 
 pub fn finish() {
   if not @saved.change(it => it.finish()) { return }

@@ -57,6 +57,24 @@ h2 { margin: 0; color: var(--whale); font-size: 1.125rem; line-height: 1.3; whit
 .singing .listen { opacity: 1; }
 .listen.first, .listen.first:hover { background: var(--whale); color: var(--abyss); }
 
+.note {
+  grid-column: 1 / -1;
+  height: 3.25rem;
+  min-height: 0;
+  margin-top: 0.5rem;
+  padding: 0.375rem 0.5rem;
+  border-color: var(--line);
+  background: rgb(4 17 31 / 0.55);
+  font-size: 0.875rem;
+  line-height: 1.3;
+  resize: none;
+}
+
+/* A phone zooms in on a field whose text is any smaller. */
+@media (pointer: coarse) {
+  .note { font-size: 1rem; line-height: 1.15; }
+}
+
 .stops, .origin { grid-column: 1 / -1; height: 2rem; margin: 0.5rem 0 0; }
 .origin { color: var(--muted-foreground); font-size: 0.8125rem; line-height: 2rem; text-align: center; }
 .stops { display: flex; gap: 2px; }

@@ -18,6 +18,7 @@ view Card(whale: Whale) {
     <h2>{whale.title}</h2>
     <ListenButton whale={whale}/>
     <Listens whale={whale}/>
+    <Note whale={whale}/>
     if whale == :elder {
       <p class="origin">"Sings the original"</p>
     } else {
@@ -49,6 +50,19 @@ view Listens(whale: Whale) {
     </span>
     "{@left} left"
   </p>
+}
+
+view Note(whale: Whale) {
+  <textarea
+    class="note"
+    rows="2"
+    maxlength="200"
+    spellcheck="false"
+    aria-label="Notes on {whale.title}"
+    placeholder={if whale == :elder { "What did you hear?" } else { "What changed?" }}
+    value={game.voyage.notes.get(whale) else ""}
+    on.input={game.write_note(whale, value)}
+  ></textarea>
 }
 
 // Pressing the stop that a whale is already at takes it off the route.

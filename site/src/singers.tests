@@ -74,3 +74,16 @@ test "a browser that makes no sound costs no listen, and the page says so" {
   tab.click("Listen to The Elder")
   expect advice(tab) == "The Elder is singing…"
 }
+
+test "notes stay with their whale and their sea, through a song and a reload" {
+  tab = open_crossing()
+  tab.click("Listen to The Elder")
+  tab.type("Notes on The Elder", "down 1, wobble 2")
+  tab.type("Notes on Alba", "two wobbles")
+  tab.click(css(".title", text: "Kelp Strait"))
+  expect tab.value("Notes on The Elder") == ""
+  tab.click(css(".title", text: "Lantern Lagoon"))
+  tab.reload()
+  expect ["The Elder", "Alba", "Coral"].map(name => tab.value("Notes on {name}"))
+    == ["down 1, wobble 2", "two wobbles", ""]
+}
