@@ -1,4 +1,5 @@
 // A listening puzzle: put the versions of a whale's song in the order that it traveled.
+import ./carrying { CarriedWhale }
 import ./chart { Chart }
 import ./game
 import ./prompt { Prompt }
@@ -24,5 +25,6 @@ view Page() {
       if game.answer is some(answer) { <Reveal answer={answer}/> } else { <Singers/> }
       <Prompt/>
     </Seas>
+    <CarriedWhale/>
   </main>
 }

@@ -52,6 +52,7 @@
 }
 
 .stop.taken { opacity: 0; }
+.stop.target { border: 2px solid #fff; background: rgb(255 255 255 / 0.15); opacity: 1; scale: 1.5; }
 .token { z-index: 2; width: clamp(3.75rem, 11cqw, 8.25rem); }
 
 .name {

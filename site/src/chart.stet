@@ -1,4 +1,5 @@
 // The chart of the sea, with the route across it and the whales that have been put on that.
+import ./carrying { Handle }
 import ./figure { Figure }
 import ./game
 import ./geography { leg, place_name, spot }
@@ -38,6 +39,7 @@ pub view Chart() {
 view Stop(stop: Int) {
   <div
     class="stop"
+    class.target={carrying.target == stop}
     class.taken={game.round.guess.get(stop) is some(some(_))}
     style.left="{spot(@sea, stop).x}%"
     style.top="{spot(@sea, stop).y}%"
@@ -55,7 +57,7 @@ view Token(whale: Whale, stop: Int) {
     style.left="{spot(@sea, stop).x}%"
     style.top="{spot(@sea, stop).y}%"
   >
-    <Figure whale={whale}/>
+    <Handle whale={whale} is_on_chart={true}><Figure whale={whale}/></Handle>
     <span class="name" style.color={whale.color}>
       if stop > 0 { <b>"{stop}"</b> }
       {whale.title}

@@ -3,7 +3,6 @@ import math { pi, tau }
 import random
 import ./sea { Sea }
 
-// A place on the chart, in percent of its width and height.
 pub data Spot { x: F64, y: F64 }
 
 const names: List<List<Text>> = [
@@ -15,7 +14,8 @@ const names: List<List<Text>> = [
 
 pub fn place_name(sea: Sea, stop: Int) -> Text { names[Int(sea)][stop] }
 
-// The stops zigzag from west to east, which leaves room for their whales on a narrow screen.
+// Where a stop is, in percent of the chart's width and height. The stops zigzag from west to east,
+// which leaves room for their whales on a narrow screen.
 pub fn spot(sea: Sea, stop: Int) -> Spot {
   Spot {
     x: 10.0 + 80.0 * F64(stop) / F64(sea.stops),
@@ -24,6 +24,16 @@ pub fn spot(sea: Sea, stop: Int) -> Spot {
 }
 
 pub fn is_northern(sea: Sea, stop: Int) -> Bool { (stop + Int(sea)) % 2 == 1 }
+
+// The stop after the Elder's that's nearest to a point, or none if that's off the chart. The point
+// and the chart's size are in pixels.
+pub fn nearest_stop(sea: Sea, point: Spot, width: F64, height: F64) -> Int? {
+  if not (0.0 <= point.x <= width and 0.0 <= point.y <= height) { return none }
+  List.filled_by(sea.stops, index => index + 1).min_by(stop => {
+    Spot { x, y } = spot(sea, stop)
+    (x * width / 100.0 - point.x).hypot(y * height / 100.0 - point.y).to_int_clamped()
+  })
+}
 
 // The SVG path of the leg that arrives at this stop, on a chart that's 100 by 100.
 pub fn leg(sea: Sea, stop: Int) -> Text {

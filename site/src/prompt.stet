@@ -33,7 +33,7 @@ live advice = if playback.is_sound_missing {
 } else if game.round.heard.is_empty() {
   "Turn your sound on, and listen to the Elder, who sings the original."
 } else if game.round.empty_stops() == game.round.sea().stops {
-  "Now hear the others, and give each a stop. One change from the original is stop 1, two is stop 2…"
+  "Hear the others, and drag each to a stop or press its number. One change is stop 1, two is stop 2…"
 } else if game.round.empty_stops() > 0 {
   "{game.round.empty_stops().with_noun("whale", "whales")} still to place."
 } else {

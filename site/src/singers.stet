@@ -1,5 +1,6 @@
 // A card for each whale, from which the player listens to it and puts it on the route.
 import icons { Icon }
+import ./carrying { Handle }
 import ./figure { Figure }
 import ./game
 import ./playback
@@ -14,7 +15,9 @@ pub view Singers() {
 
 view Card(whale: Whale) {
   <li class="singer" class.singing={playback.singer == whale} style.--whale={whale.color}>
-    <div class="portrait"><Figure whale={whale}/></div>
+    <div class="portrait">
+      <Handle whale={whale} is_on_chart={false}><Figure whale={whale}/></Handle>
+    </div>
     <h2>{whale.title}</h2>
     <ListenButton whale={whale}/>
     <Listens whale={whale}/>
