@@ -2,6 +2,7 @@
 import ./carrying { CarriedWhale }
 import ./chart { Chart }
 import ./game
+import ./help { Help }
 import ./prompt { Prompt }
 import ./reveal { Reveal }
 import ./seas { Seas }
@@ -19,6 +20,7 @@ view Page() {
           "Each whale learned the song from the last, and changed one thing. Can you hear the way it went?"
         </p>
       </hgroup>
+      <Help/>
     </header>
     <Seas>
       <Chart/>

@@ -8,7 +8,14 @@ import ./wording { describe_change, describe_phrase }
 pub data Cell { stop: Int, phrase: Int }
 
 // `drawn_at` is where its first phrase is in the ribbons. Before the reveal it's nowhere.
-pub data Excerpt { voice: Whale, phrases: Song, caption: Text, drawn_at: Cell? = none }
+// `is_paid_for` says that one of the player's listens was spent on it.
+pub data Excerpt {
+  voice: Whale,
+  phrases: Song,
+  caption: Text,
+  drawn_at: Cell? = none,
+  is_paid_for: Bool = false,
+}
 
 // One sound of a ribbon, by its index in its phrase.
 pub data Playhead { cell: Cell, sound: Int }
@@ -26,12 +33,12 @@ pub fn Excerpt.playheads(self) -> List<Playhead> {
 }
 
 pub fn unseen_song(voice: Whale, take phrases: Song) -> Excerpt {
-  Excerpt { voice, phrases, caption: "{voice.title} is singing…" }
+  Excerpt { voice, phrases, caption: "{voice.title} is singing…", is_paid_for: true }
 }
 
 pub fn whole_song(answer: Crossing, stop: Int) -> Excerpt {
   song = unseen_song(answer.route[stop], answer.lineage.versions[stop])
-  Excerpt { ..song, drawn_at: Cell { stop, phrase: 0 } }
+  Excerpt { ..song, drawn_at: Cell { stop, phrase: 0 }, is_paid_for: false }
 }
 
 pub fn one_phrase(answer: Crossing, cell: Cell) -> Excerpt {

@@ -3,17 +3,18 @@ import ./excerpt { Excerpt, Playhead }
 import ./song { sounds }
 import ./speaker { Speaker }
 import ./synth
-import ./whale { Whale }
 
 // The wait after each excerpt, while its echo fades.
 const pause = 500ms
 
-pub var singer: Whale? = none
-pub var caption: Text? = none
+var current: Excerpt? = none
 pub var playhead: Playhead? = none
 pub var is_sound_missing = false
 
 pub live is_playing = play.running
+pub live singer = @current?.voice
+pub live caption = @current?.caption
+pub live is_paid_for = @current?.is_paid_for == true
 
 // Returns whether this browser will make a sound.
 pub fn wake() -> Bool {
@@ -39,8 +40,7 @@ pub fn stop() {
 fn sing(excerpt: Excerpt) {
   heard = sounds(excerpt.phrases)
   Speaker.play(heard, excerpt.voice)
-  @singer = excerpt.voice
-  @caption = excerpt.caption
+  @current = excerpt
   began = Clock.monotonic()
 
   // Each wait is measured from the start, so that late timers don't add up.
@@ -56,7 +56,6 @@ fn sing(excerpt: Excerpt) {
 
 fn fall_silent() {
   Speaker.hush()
-  @singer = none
-  @caption = none
+  @current = none
   @playhead = none
 }

@@ -1,0 +1,44 @@
+import test_tabs { css, role, wait }
+import ./helpers { FakeSpeaker, advice, open_crossing, played }
+import ./speaker { Speaker }
+
+with test_tabs, Speaker = FakeSpeaker {}
+
+test "each example is what its words say, and costs no listen" {
+  tab = open_crossing()
+  tab.click(role(:button, "How to play"))
+  for name in ["A moan is altered", "A phrase is repeated", "A click is dropped", "level hum"] {
+    tab.click(name)
+    wait(8s)
+  }
+
+  expect played() == [
+    "The Elder: arch . . .",
+    "The Elder: growl . . .",
+    "The Elder: arch . . .",
+    "The Elder: arch . . . arch . . .",
+    "The Elder: arch . . .",
+    "The Elder: arch . .",
+    "The Elder: hum",
+  ]
+  tab.click("Back to the sea")
+  expect tab.texts(css(".listens"))[0] == "6 left"
+}
+
+test "closing the guide ends its example" {
+  tab = open_crossing()
+  tab.click(role(:button, "How to play"))
+  tab.click("A moan is altered")
+  tab.press("escape")
+  wait(8s)
+  expect played().size == 1 and tab.count(role(:dialog)) == 0
+}
+
+test "the guide never cuts short a listen" {
+  tab = open_crossing()
+  tab.click("Listen to The Elder")
+  tab.click(role(:button, "How to play"))
+  tab.press_in("level hum", "enter")
+  tab.click("Back to the sea")
+  expect played().size == 1 and advice(tab) == "The Elder is singing…"
+}
