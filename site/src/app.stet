@@ -1,4 +1,7 @@
 // A listening puzzle: put the versions of a whale's song in the order that it traveled.
+import site
+import widgets/dialog
+import widgets/toasts
 import ./carrying { CarriedWhale }
 import ./chart { Chart }
 import ./game
@@ -6,12 +9,18 @@ import ./help { Help }
 import ./prompt { Prompt }
 import ./reveal { Reveal }
 import ./seas { Seas }
+import ./sharing
 import ./singers { Singers }
 import ./speaker { Speaker, WebAudio }
 
 with Speaker = WebAudio {}
 
+// The page works in any folder of a site.
+const config = site.Config { base: "./" }
+
 view Page() {
+  task follow_link { await sharing.follow_link() }
+
   <main class="dark">
     <header>
       <hgroup>
@@ -28,5 +37,7 @@ view Page() {
       <Prompt/>
     </Seas>
     <CarriedWhale/>
+    <dialog.ConfirmDialog/>
+    <toasts.ToastList/>
   </main>
 }

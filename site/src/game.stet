@@ -51,7 +51,11 @@ pub fn play_every_change() { playback.play(excerpt.every_change(@answer else ret
 
 pub fn sail_to(sea: Sea) { @saved.change(it => it.sail_to(sea)) }
 
-pub fn begin_another() {
-  seed = new_seed()
-  @saved.change(it => it.begin(seed))
+pub fn begin(sea: Sea, seed: Seed) {
+  @saved.change(it => {
+    it.sail_to(sea)
+    it.begin(seed)
+  })
 }
+
+pub fn begin_another() { begin(@round.sea(), new_seed()) }

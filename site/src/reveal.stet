@@ -5,6 +5,7 @@ import ./excerpt { one_change, whole_song }
 import ./game
 import ./playback
 import ./ribbon { Ribbon }
+import ./sharing { ShareButton }
 import ./whale { Whale }
 import ./wording { describe_change }
 
@@ -20,6 +21,7 @@ pub view Reveal(answer: Crossing) {
         </p>
       </hgroup>
       <div class="next">
+        <ShareButton/>
         <button class="primary" on.click={game.begin_another()}>"New song"</button>
         if score == answer.sea.stops and answer.sea.next() is some(sea) {
           <button on.click={game.sail_to(sea)}>

@@ -53,6 +53,8 @@ pub fn Round.singers(self) -> List<Whale> { @crossing.singers() }
 pub fn Round.stop_of(self, whale: Whale) -> Int? { @guess.find(some(whale)) }
 pub fn Round.empty_stops(self) -> Int { @guess.count(placed => placed is none) }
 
+pub fn Round.is_under_way(self) -> Bool { not @heard.is_empty() and not @is_revealed }
+
 pub fn Round.listens_left(self, whale: Whale) -> Int {
   claim result >= 0
 

@@ -1,0 +1,61 @@
+import test_tabs { BrowserTab, css, open_tab }
+import ./helpers { FakeSpeaker, listen, open_crossing, place_all, played }
+import ./speaker { Speaker }
+
+with test_tabs, Speaker = FakeSpeaker {}
+
+const link = "/?sea=lagoon&song=13"
+
+fn names(tab: BrowserTab) -> List<Text> { tab.texts(css(".singer h2")) }
+
+test "a copied link gives a friend the same songs, with the answer hidden" {
+  tab = open_crossing()
+  place_all(tab, ["Ember", "Alba", "Coral"])
+  tab.click("Reveal")
+  tab.click("Hush")
+  tab.click("Challenge a friend")
+  expect (tab.copied() else "").ends_with(link)
+
+  friend = open_tab(link, browser: "friend")
+  expect names(friend) == ["The Elder", "Alba", "Coral", "Ember"]
+  listen(friend, "The Elder")
+  expect played().last() == "The Elder: fall . trill . . growl . ."
+  expect friend.count(css(".mark")) == 0
+}
+
+test "opening a link again brings no more listens" {
+  tab = open_tab(link)
+  listen(tab, "The Elder")
+  tab.click(css(".title", text: "Kelp Strait"))
+  tab.visit(link)
+  expect tab.texts(css(".listens")) == ["5 left", "4 left", "4 left", "4 left"]
+}
+
+test "a reload doesn't go back to a linked song" {
+  tab = open_tab(link)
+  place_all(tab, ["Ember", "Alba", "Coral"])
+  tab.click("Reveal")
+  tab.click("New song")
+  saved = tab.stored(:local, "logbook")
+  tab.reload()
+  expect tab.stored(:local, "logbook") == saved
+}
+
+test "a link asks before it replaces a round that's under way" {
+  (answer, expected) =
+    each(("Keep mine", ["Brine", "Fathom", "Gale"]), ("Open it", ["Alba", "Coral", "Ember"]))
+  tab = open_crossing(seed: 1)
+  listen(tab, "The Elder")
+  tab.visit(link)
+  tab.click(answer)
+  expect names(tab)[1..].join(" ") == expected.join(" ")
+}
+
+test "a broken link says so, and leaves the game as it was" {
+  tab = open_crossing()
+  tab.visit(
+    each("/?sea=puddle&song=1", "/?song=1", "/?sea=ice&song=-1", "/?sea=ice&song=99999999999")
+  )
+  expect tab.has_text(css(".toast"), "That link doesn't lead to a song")
+  expect names(tab) == ["The Elder", "Alba", "Coral", "Ember"]
+}
