@@ -13,6 +13,18 @@
   --font-heading: "Iowan Old Style", "Palatino Linotype", Palatino, Georgia, serif;
 }
 
+/* The look's grays are replaced by the colors of deep water. */
+main {
+  --popover: var(--panel);
+  --secondary: #173751;
+  --accent: #1d4260;
+  --border: var(--line);
+  --muted-foreground: #a9c3d6;
+}
+
+/* Whatever gets the focus is scrolled clear of the prompt. */
+html { scroll-padding-bottom: 5.5rem; background: var(--abyss); }
+
 body {
   min-height: 100dvh;
   background: radial-gradient(90rem 40rem at 50% -14rem, #11405e, transparent) no-repeat var(--abyss);

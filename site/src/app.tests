@@ -1,5 +1,6 @@
-import test_tabs { css, open_tab, wait }
-import ./helpers { advice, open_crossing }
+import test_tabs { css, open_tab, role, wait }
+import ./helpers { FakeSpeaker, advice, open_crossing }
+import ./sea { Sea }
 
 with test_tabs
 
@@ -18,4 +19,44 @@ test "the browser's own audio plays a song, and stops it" {
   tab.click("Listen to Alba")
   wait(1s)
   expect advice(tab) == "Alba is singing…"
+}
+
+test "a damaged save gives way to a new game" {
+  tab = open_crossing()
+  tab.store(:local, "logbook", `{"sea":"ice","voyages":[]}`)
+  tab.reload()
+  expect tab.texts(css(".listens")) == ["6 left", "4 left", "4 left", "4 left"]
+}
+
+test "listens are still counted when they can't be saved" with Speaker = FakeSpeaker {} {
+  tab = open_crossing()
+  tab.set_storage_full(true)
+  for _ in 0..2 {
+    tab.click("Listen to The Elder")
+    wait(10s)
+  }
+
+  expect tab.texts(css(".listens"))[0] == "4 left"
+}
+
+test "every screen fits, from a small phone to a desk" with Speaker = FakeSpeaker {} {
+  set_time_limit(120s)
+  sea = each(Sea.lagoon, Sea.ice)
+  tab = open_crossing(sea)
+  tab.resize(each(340, 760, 1280), 800)
+  expect not tab.overflows_horizontally(css("html"))
+  for index, name in tab.texts(css(".singer h2")) {
+    expect not tab.overflows_horizontally(css(".singer:nth-child({index + 1})"))
+    if index > 0 { tab.click("Put {name} at stop {index}") }
+  }
+
+  tab.click("Reveal")
+  expect not tab.overflows_horizontally(css(".reveal"))
+  tab.click(role(:button, "How to play"))
+  expect not tab.overflows_horizontally(css(".guide"))
+}
+
+test "nothing that a person might press breaks the page" with Speaker = FakeSpeaker {} {
+  set_time_limit(120s)
+  simulate(only: [], () => open_crossing().run_random_steps(60))
 }

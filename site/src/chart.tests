@@ -14,7 +14,7 @@ test "a number puts a whale at that stop, and the prompt counts down" {
   expect advice(tab) == "1 whale still to place."
   expect on_chart(tab) == ["The Elder at Cradle Bay", "Ember at Glow Reef", "Alba at Moon Atoll"]
   expect tab.texts(css(".stop:not(.taken)")) == ["2"]
-  expect tab.texts(css(".stops [aria-pressed=true]")) == ["3", "1"]
+  expect tab.texts(css(".stops [aria-pressed=true]")) == ["Stop 3", "Stop 1"]
 }
 
 test "a stop that's taken swaps two whales, and a whale's own stop takes it off" {

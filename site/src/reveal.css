@@ -20,7 +20,7 @@ ol { margin: 0; padding: 0; list-style: none; }
   gap: 0 0.75rem;
   margin: 0;
   padding: 0 1rem;
-  scroll-margin: 7rem 0 5rem;
+  scroll-margin-top: 8rem;
   box-shadow: inset 0 1px rgb(160 210 240 / 0.09);
 }
 

@@ -3,7 +3,7 @@
   top: 90%;
   display: grid;
   place-items: center;
-  width: clamp(11rem, 30cqw, 22rem);
+  width: clamp(11rem, min(30cqw, 110cqh), 24rem);
   translate: -50% -50%;
   pointer-events: none;
 }

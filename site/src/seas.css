@@ -15,7 +15,7 @@
 
 .title { font: 1.0625rem var(--font-heading); }
 small { color: #8fabc0; font-size: 0.75rem; font-weight: 400; }
-.record { margin-left: 0.5rem; color: var(--right); white-space: nowrap; }
+.record { margin-left: 0.5rem; color: #f3efe2; white-space: nowrap; }
 .voyage { display: grid; grid-template-columns: minmax(0, 1fr); gap: 0.75rem; margin: 0; padding: 0; }
 
 @media (max-width: 60rem) {

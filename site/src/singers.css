@@ -9,10 +9,10 @@
 
 .singer {
   display: grid;
-  grid-template-columns: 4.25rem 1fr;
+  grid-template-columns: min(4.25rem, 36%) minmax(0, 1fr);
   align-content: start;
   align-items: center;
-  gap: 0 0.625rem;
+  gap: 0 0.5rem;
   margin: 0;
   padding: 0.75rem;
   border: 1px solid var(--line);
@@ -38,9 +38,10 @@ h2 { margin: 0; color: var(--whale); font-size: 1.125rem; line-height: 1.3; whit
   margin: 0;
   color: var(--muted-foreground);
   font-size: 0.8125rem;
+  white-space: nowrap;
 }
 
-.pips { display: flex; gap: 3px; }
+.pips { display: flex; gap: 2px; }
 .pips i { width: 7px; height: 7px; border: 1px solid var(--whale); border-radius: 50%; background: var(--whale); }
 .pips .spent { background: none; opacity: 0.5; }
 
@@ -52,7 +53,7 @@ h2 { margin: 0; color: var(--whale); font-size: 1.125rem; line-height: 1.3; whit
   color: var(--whale);
 }
 
-.listen[aria-disabled="true"] { opacity: 0.4; cursor: not-allowed; }
+.listen[aria-disabled="true"] { opacity: 0.55; cursor: not-allowed; }
 .listen[aria-disabled="false"]:hover { background: color-mix(in srgb, var(--whale) 28%, transparent); }
 .singing .listen { opacity: 1; }
 .listen.first, .listen.first:hover { background: var(--whale); color: var(--abyss); }
@@ -75,14 +76,23 @@ h2 { margin: 0; color: var(--whale); font-size: 1.125rem; line-height: 1.3; whit
   .note { font-size: 1rem; line-height: 1.15; }
 }
 
-.stops, .origin { grid-column: 1 / -1; height: 2rem; margin: 0.5rem 0 0; }
+.stops, .origin { grid-column: 1 / -1; margin: 0.5rem 0 0; }
 .origin { color: var(--muted-foreground); font-size: 0.8125rem; line-height: 2rem; text-align: center; }
-.stops { display: flex; gap: 2px; }
+.stops { display: flex; flex-wrap: wrap; gap: 3px; container-type: inline-size; }
+.stops span { display: none; }
+
+@container (min-width: 14rem) {
+  .stops:not(:has(> :nth-child(4))) span { display: inline; }
+}
+
+/* Six in a row would be too narrow to press. */
+.stops:has(> :nth-child(6)) button { flex-basis: 30%; height: 1.75rem; }
 
 .stops button {
   flex: 1;
   min-width: 0;
-  height: 100%;
+  height: 2rem;
+  gap: 0.25em;
   padding: 0;
   border: 1px dashed #4a6f8a;
   border-radius: 1rem;

@@ -79,7 +79,7 @@ view StopButtons(whale: Whale) {
         aria-pressed={is_here}
         on.click={if is_here { game.take_off_route(whale) } else { game.place(whale, stop) }}
       >
-        "{stop}"
+        <span>"Stop"</span>"{stop}"
       </button>
     }
   </div>
