@@ -1,5 +1,5 @@
 import test_tabs { css, open_tab, role, wait }
-import ./helpers { FakeSpeaker, advice, open_crossing }
+import ./helpers { FakeSpeaker, advice, open_crossing, place_all }
 import ./sea { Sea }
 
 with test_tabs
@@ -58,5 +58,13 @@ test "every screen fits, from a small phone to a desk" with Speaker = FakeSpeake
 
 test "nothing that a person might press breaks the page" with Speaker = FakeSpeaker {} {
   set_time_limit(120s)
-  simulate(only: [], () => open_crossing().run_random_steps(60))
+  open_crossing(each(Sea.lagoon, Sea.deep, Sea.ice)).run_random_steps(60)
+}
+
+test "nothing that a person might press after the reveal breaks it" with Speaker = FakeSpeaker {} {
+  set_time_limit(120s)
+  tab = open_crossing()
+  place_all(tab, ["Alba", "Ember", "Coral"])
+  tab.click("Reveal")
+  tab.run_random_steps(60)
 }
