@@ -72,7 +72,8 @@
 .name b { margin-right: 0.4em; color: #fff; }
 
 @media (prefers-reduced-motion: no-preference) {
-  .route path { animation: flow 1.2s linear infinite; }
+  /* The dots flow only long enough to show the way, since the browser has to repaint them. */
+  .route path { animation: flow 1.2s linear 10; }
   .token { animation: arrive 0.5s ease-out; transition: left 0.8s ease-in-out, top 0.8s ease-in-out; }
 }
 

@@ -62,7 +62,7 @@ fn open_ocean() -> Ocean {
   water
     .connect(BiquadFilterNode(context, type: :lowpass, frequency: 900))
     .connect(ConvolverNode(context, buffer: echo(context)))
-    .connect(GainNode(context, gain: 0.5))
+    .connect(GainNode(context, gain: 0.85))
     .connect(context.destination)
   Ocean { context, water }
 }
