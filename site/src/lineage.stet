@@ -104,3 +104,31 @@ pub proof fn only_one_order_fits(lineage: Lineage, order: [Int]) {
     every j in 0..=i { order[j] == j }
   }
 }
+
+// How many edits a listener would count between two versions.
+spec fn distance(a: [Phrase], b: [Phrase]) -> Int {
+  require a.size == b.size
+
+  range_list(0, a.size).sum(at => phrase_distance(a[at], b[at]))
+}
+
+spec fn phrase_distance(a: Phrase, b: Phrase) -> Int {
+  Int(a.moan != b.moan) + (a.clicks - b.clicks).abs() + Int(a.is_repeated != b.is_repeated)
+}
+
+// The page tells the player that a song with two changes belongs at stop 2. That's never wrong.
+pub proof fn changes_add_up(lineage: Lineage, stop: Int) {
+  require 0 <= stop < lineage.versions.size
+  claim distance(lineage.versions[0], lineage.versions[stop]) == stop
+
+  if stop == 0 { return }
+  changes_add_up(lineage, stop - 1)
+  (original, before, after) =
+    (lineage.versions[0], lineage.versions[stop - 1], lineage.versions[stop])
+  sum_differs_at(
+    range_list(0, original.size),
+    lineage.edits[stop - 1].phrase,
+    at => phrase_distance(original[at], before[at]),
+    at => phrase_distance(original[at], after[at]),
+  )
+}

@@ -5,8 +5,8 @@ import ./sea { Sea }
 import ./song { Song }
 import ./whale { Whale }
 
-// The crossing is private. Other files get a song only by spending a listen on it, and get the
-// route only after the reveal, so no view can draw the answer early.
+// The crossing is private. A round gives out a song only for a listen, and the route only after the
+// reveal.
 pub type Round {
   crossing: Crossing,
   // A whale is in here once for each time that it has been heard.

@@ -87,3 +87,19 @@ test "notes stay with their whale and their sea, through a song and a reload" {
   expect ["The Elder", "Alba", "Coral"].map(name => tab.value("Notes on {name}"))
     == ["down 1, wobble 2", "two wobbles", ""]
 }
+
+// Both crossings have Brine, Drift and Fathom, with different songs and in different orders.
+test "nothing on the page depends on the songs or the route until the reveal" {
+  screens = [u32(2), u32(8)].map(seed => {
+    tab = open_crossing(seed: seed)
+    listen(tab, "The Elder")
+    tab.click("Put Drift at stop 2")
+    tab.click("Listen to Drift")
+    wait(2s)
+    seen = (tab.screen(), tab.count(css("main *")), tab.count(css(".ring")))
+    tab.close()
+    seen
+  })
+
+  expect screens[0] == screens[1] and screens[0].2 > 0
+}
