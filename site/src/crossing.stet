@@ -50,8 +50,6 @@ pub proof fn the_list_hides_the_route(a: Crossing, b: Crossing) {
   require is_permutation(a.route, b.route)
   claim a.singers() == b.singers()
 
-  prove every whale in heirs { a.route.has(whale) == b.route.has(whale) }
-
   filter_same(heirs, whale => a.route.has(whale), whale => b.route.has(whale))
 }
 

@@ -100,6 +100,7 @@ pub proof fn only_one_order_fits(lineage: Lineage, order: [Int]) {
     if order[i] + 1 < order[i - 1] { has_no_shortcut(lineage, order[i], order[i - 1]) }
   }
 
+  // Each step goes to a neighbor, and the one behind has been used, so it goes to the one ahead.
   prove every i in 0..order.size {
     every j in 0..=i { order[j] == j }
   }

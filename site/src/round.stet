@@ -137,7 +137,6 @@ pub fn Round.score(self) -> Int? {
   answer = try @answer()
   var score = 0
   for stop in 1..answer.route.size {
-    invariant score < stop
     invariant (score == stop - 1)
       == every done in 1..stop { @guess[done] == some(answer.route[done]) }
 
