@@ -78,6 +78,25 @@ test "the ribbons line up, on a desk and on a phone" {
   expect last_moans[3].height > 3.0 * last_moans[2].height
 }
 
+test "a ribbon draws higher sounds higher, and every moan as long as the others" {
+  tab = revealed(["Ember", "Alba", "Coral"])
+  [fall, trill, repeat, growl] = tab.bounding_boxes(in_ribbon(3, ".moan")) else panic("four moans")
+  expect trill.y + trill.height < growl.y
+  expect [trill, repeat, growl].all(box => box.width.is_near(fall.width, 3.0))
+}
+
+test "a change keeps its singer's color in later ribbons, and on the chart" {
+  tab = revealed(["Ember", "Alba", "Coral"])
+  (ember, alba, coral) = ("rgb(255, 216, 102)", "rgb(255, 179, 138)", "rgb(255, 143, 168)")
+  expect tab.count(in_ribbon(4, ".dropped[style*='{ember}']")) == 1
+  expect tab.count(in_ribbon(4, ".phrase:nth-child(2) .mark[style*='{alba}']")) == 2
+  expect tab.count(in_ribbon(4, ".phrase:nth-child(3) .mark[style*='{coral}'] .moan")) == 1
+  expect tab.count(in_ribbon(4, ".mark[style*='rgb']")) == 4
+  for leg, color in [ember, alba, coral] {
+    expect tab.count(css(".route path:nth-child({leg + 1})[style*='{color}']")) == 1
+  }
+}
+
 test "a new song starts afresh" {
   tab = open_crossing()
   listen(tab, "The Elder")

@@ -54,6 +54,16 @@ test "pressing twice, or during a song, spends nothing more" {
   expect played().size == 1 and tab.count(css(".singing")) == 0
 }
 
+// Three moans take 1.3 seconds each, and five clicks 0.22.
+test "the next listen waits for the whole of a song" {
+  tab = open_crossing()
+  tab.click("Listen to The Elder")
+  wait(5s)
+  expect tab.is_disabled("Listen to Alba")
+  wait(600ms)
+  expect tab.is_enabled("Listen to Alba")
+}
+
 test "Hush ends a song at once, and its listen stays spent" {
   tab = open_crossing()
   tab.click("Listen to The Elder")
