@@ -34,7 +34,7 @@
   vector-effect: non-scaling-stroke;
 }
 
-.revealed { height: 14.5rem; }
+.revealed { height: 13.5rem; }
 .revealed .route path { stroke-width: 4; opacity: 0.9; }
 .revealed .token { max-width: 5.5rem; }
 

@@ -1,4 +1,4 @@
-// The saved game, and what the player can do to it. The rules are in logbook.stet and below.
+// The saved game, and what the player can do to it. The rules are in logbook.stet and round.stet.
 import storage
 import ./crossing { Seed }
 import ./excerpt

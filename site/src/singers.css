@@ -7,6 +7,19 @@
   list-style: none;
 }
 
+/* Where the cards need two rows, these keep one card from being left alone on the second. */
+@media (40rem < width <= 74rem) {
+  .singers:has(> :nth-child(7)) { grid-template-columns: repeat(4, 1fr); }
+}
+
+@media (40rem < width <= 64rem) {
+  .singers:has(> :nth-child(6):last-child) { grid-template-columns: repeat(3, 1fr); }
+}
+
+@media (40rem < width <= 54rem) {
+  .singers:has(> :nth-child(5):last-child) { grid-template-columns: repeat(3, 1fr); }
+}
+
 .singer {
   display: grid;
   grid-template-columns: min(4.25rem, 36%) minmax(0, 1fr);
