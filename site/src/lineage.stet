@@ -25,6 +25,10 @@ pub type Lineage { pub readonly versions: List<Song>, pub readonly edits: List<E
 pub Lineage is Json
 
 pub fn has_distinct_moans(version: [Phrase]) -> Bool {
+  claim result == every later in 0..version.size {
+    every earlier in 0..later { version[earlier].moan != version[later].moan }
+  }
+
   for later, phrase in version {
     if version[..later].any(earlier => earlier.moan == phrase.moan) { return false }
   }
@@ -58,15 +62,44 @@ pub fn Lineage.next_version(self, next: Edit) -> Song? {
   version
 }
 
+// A repeated phrase is left alone. Any other may be repeated, lose one click, or have its moan
+// altered once, to one that has never been sung.
+spec fn is_allowed(lineage: Lineage, next: Edit) -> Bool {
+  original = lineage.versions[0]
+  next.phrase < original.size
+    and not lineage.versions[lineage.edits.size][next.phrase].is_repeated
+    and match next.change {
+      :alter_moan(moan) => every version in lineage.versions {
+        version[next.phrase].moan == original[next.phrase].moan
+          and every phrase in version { phrase.moan != moan }
+      }
+      :repeat_phrase => true
+      :drop_click => every version in lineage.versions {
+        version[next.phrase].clicks == original[next.phrase].clicks > 0
+      }
+    }
+}
+
 // Passes the song to one more singer. Returns false, and adds nothing, if her edit isn't allowed.
 pub fn Lineage.pass_on(edit self, next: Edit) -> Bool {
+  claim result == is_allowed(old self, next)
   claim if result { @edits == old @edits + [next] } else { identical(self, old self) }
   claim @versions.starts_with(old @versions)
 
+  proof if next.phrase < @versions[0].size { a_repeat_stays(self, next.phrase, @edits.size) }
   version = @next_version(next) else return false
   @versions.push(version)
   @edits.push(next)
   true
+}
+
+proof fn a_repeat_stays(lineage: Lineage, phrase: Int, stop: Int) {
+  require 0 <= phrase < lineage.versions[0].size and 0 <= stop < lineage.versions.size
+  claim every earlier in 0..=stop {
+    if lineage.versions[earlier][phrase].is_repeated { lineage.versions[stop][phrase].is_repeated }
+  }
+
+  if stop > 0 { a_repeat_stays(lineage, phrase, stop - 1) }
 }
 
 // Either song may be the one that was edited, so this allows more than the game does.
@@ -132,4 +165,19 @@ pub proof fn changes_add_up(lineage: Lineage, stop: Int) {
     at => phrase_distance(original[at], before[at]),
     at => phrase_distance(original[at], after[at]),
   )
+}
+
+// No later edit undoes or hides an earlier one. This says so of the phrases themselves, since the
+// claim on Lineage would share a mistake in `finds_alike`.
+pub proof fn every_change_can_still_be_heard(lineage: Lineage, step: Int, stop: Int) {
+  require 0 <= step < stop < lineage.versions.size
+
+  spec made = lineage.edits[step]
+  spec original = lineage.versions[0][made.phrase]
+  spec sung = lineage.versions[stop][made.phrase]
+  claim match made.change {
+    :alter_moan(moan) => sung.moan == moan and original.moan != moan
+    :repeat_phrase => sung.is_repeated and not original.is_repeated
+    :drop_click => sung.clicks == original.clicks - 1
+  }
 }

@@ -41,3 +41,7 @@ test "an edit of a phrase that isn't there is refused" {
   var lineage = Lineage(original)
   expect not pass(edit lineage, 2, :repeat_phrase)
 }
+
+test "an original that has one moan twice is no song" {
+  expect not has_distinct_moans(original + [Phrase { moan: :rise, clicks: 1 }])
+}

@@ -45,6 +45,18 @@ pub fn Phrase.changed(self, change: Change) -> Phrase? {
 
   claim if result is some(after) { after.clicks <= @clicks and not @is_repeated }
 
+  // It's the change that was asked for, and it's made whenever it could be heard.
+  claim if result is some(after) {
+    match change {
+      :alter_moan(moan) => after.moan == moan and @moan != moan
+      :repeat_phrase => after.is_repeated
+      :drop_click => after.clicks == @clicks - 1
+    }
+  }
+
+  claim (result is none)
+    == (@is_repeated or change == :alter_moan(@moan) or (change == :drop_click and @clicks == 0))
+
   if @is_repeated { return none }
   match change {
     :alter_moan(moan) if moan != @moan => Phrase { ..self, moan }
@@ -74,6 +86,11 @@ pub fn Edit.turns(self, before: [Phrase], after: [Phrase]) -> Bool {
 
 // What a listener hears of the phrase, in order.
 pub fn Phrase.sounds(self) -> List<Sound> {
+  claim result.size == (1 + @clicks) * if @is_repeated { 2 } else { 1 }
+  claim every at, sound in result {
+    sound == if at == 0 or at == 1 + @clicks { Sound.moan(@moan) } else { Sound.click }
+  }
+
   var once: List<Sound> = [:moan(@moan)]
   once.grow_by(@clicks, :click)
   if @is_repeated { once + once } else { once }
