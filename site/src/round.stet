@@ -32,6 +32,12 @@ pub type Round {
     every earlier in 0..later { placed is none or @guess[earlier] != placed }
   }
   claim if @is_revealed { not @guess.has(none) }
+  // No move changes the puzzle or gives a listen back, and none is made once the answer is out.
+  claim every method {
+    identical(@crossing, old @crossing)
+      and @heard.starts_with(old @heard)
+      and if old @is_revealed { identical(self, old self) }
+  }
 
 pub Round is Json
 
@@ -42,6 +48,7 @@ pub fn listens_allowed(sea: Sea, whale: Whale) -> Int {
 pub fn Round.new(sea: Sea, seed: Seed) -> Round {
   claim result.sea() == sea and result.seed() == seed
   claim result.heard.is_empty() and not result.is_revealed
+  claim every placed in result.guess[1..] { placed is none }
 
   guess = List.filled_by(sea.stops + 1, stop => if stop == 0 { some(Whale.elder) } else { none })
   Round { crossing: Crossing(sea, seed), heard: [], guess, is_revealed: false }
@@ -50,18 +57,41 @@ pub fn Round.new(sea: Sea, seed: Seed) -> Round {
 pub fn Round.sea(self) -> Sea { @crossing.sea }
 pub fn Round.seed(self) -> Seed { @crossing.seed }
 pub fn Round.singers(self) -> List<Whale> { @crossing.singers() }
-pub fn Round.stop_of(self, whale: Whale) -> Int? { @guess.find(some(whale)) }
-pub fn Round.empty_stops(self) -> Int { @guess.count(placed => placed is none) }
+
+pub fn Round.stop_of(self, whale: Whale) -> Int? {
+  claim (result is none) == not @guess.has(some(whale))
+  claim every stop, placed in @guess { (result == some(stop)) == (placed == some(whale)) }
+
+  @guess.find(some(whale))
+}
+
+pub fn Round.empty_stops(self) -> Int {
+  // The Reveal button goes by this, so it's on just when `finish` would agree.
+  claim (result > 0) == @guess.has(none)
+
+  @guess.count(placed => placed is none)
+}
 
 pub fn Round.is_under_way(self) -> Bool { not @heard.is_empty() and not @is_revealed }
 
 pub fn Round.listens_left(self, whale: Whale) -> Int {
   claim result >= 0
+  claim result + @heard.count(it => it == whale)
+    == if whale == :elder { @crossing.sea.elder_listens } else { @crossing.sea.listens }
 
   listens_allowed(@sea(), whale) - @heard.count(it => it == whale)
 }
 
 pub fn Round.can_listen(self, whale: Whale) -> Bool {
+  claim if result {
+    not @is_revealed and @crossing.route.has(whale) and @listens_left(whale) > 0
+  }
+
+  // A player is never refused a listen that she has left, once she has heard the original.
+  claim if not @is_revealed and @crossing.route.has(whale) and @listens_left(whale) > 0 {
+    result == (whale == :elder or @heard.has(:elder))
+  }
+
   not @is_revealed
     and @crossing.route.has(whale)
     and @listens_left(whale) > 0
@@ -83,6 +113,8 @@ pub fn Round.listen(edit self, whale: Whale) -> Song? {
 }
 
 pub fn Round.can_move(self, whale: Whale) -> Bool {
+  claim result == (not @is_revealed and @crossing.route[1..].has(whale))
+
   not @is_revealed and whale != :elder and @crossing.route.has(whale)
 }
 
@@ -93,6 +125,10 @@ pub fn Round.place(edit self, whale: Whale, stop: Int) {
   claim if is_allowed { @guess[stop] == some(whale) } else { identical(self, old self) }
   claim every other, placed in old @guess {
     other == stop or placed == some(whale) or @guess[other] == placed
+  }
+
+  claim every from, placed in old @guess {
+    if is_allowed and placed == some(whale) { @guess[from] == (old @guess)[stop] }
   }
 
   claim identical(self, Round { ..old self, guess: @guess })
@@ -106,6 +142,7 @@ pub fn Round.place(edit self, whale: Whale, stop: Int) {
 
 pub fn Round.take_off_route(edit self, whale: Whale) {
   claim if (old self).can_move(whale) { @stop_of(whale) is none } else { identical(self, old self) }
+  claim every stop, placed in old @guess { placed == some(whale) or @guess[stop] == placed }
   claim identical(self, Round { ..old self, guess: @guess })
 
   if @can_move(whale) and @stop_of(whale) is some(stop) { @guess[stop] = none }
@@ -134,9 +171,12 @@ pub fn Round.score(self) -> Int? {
     (score == @sea().stops) == every stop, whale in @crossing.route { @guess[stop] == some(whale) }
   }
 
+  claim if result is some(score) { score == right_before(self, @guess.size) }
+
   answer = try @answer()
   var score = 0
   for stop in 1..answer.route.size {
+    invariant score == right_before(self, stop)
     invariant (score == stop - 1)
       == every done in 1..stop { @guess[done] == some(answer.route[done]) }
 
@@ -144,4 +184,11 @@ pub fn Round.score(self) -> Int? {
   }
 
   score
+}
+
+// How many of the singers before this stop are where the player put them.
+spec fn right_before(round: Round, end: Int) -> Int {
+  require 1 <= end <= round.guess.size
+
+  range_list(1, end).count(stop => round.guess[stop] == some(round.crossing.route[stop]))
 }

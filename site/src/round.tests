@@ -22,6 +22,24 @@ test "in the lagoon the Elder sings six times and each of the others four" {
   expect round.listens_left(first) == 0 and round.listens_left(second) == 4
 }
 
+test "each sea has the singers, phrases and listens that README.md gives it" {
+  (sea, singers, phrases, listens, elder_listens) = each(
+    (Sea.lagoon, 3, 3, 4, 6),
+    (Sea.strait, 4, 3, 3, 5),
+    (Sea.deep, 5, 4, 3, 5),
+    (Sea.ice, 6, 4, 2, 4),
+  )
+  var round = Round(sea, 1)
+  expect round.singers().size == singers
+  for whale in [Whale.elder] + round.singers() {
+    for _ in 0..(if whale == :elder { elder_listens } else { listens }) {
+      expect round.listen(whale)?.size == phrases
+    }
+
+    expect round.listen(whale) is none
+  }
+}
+
 test "two whales on the route change places, and a newcomer sends one off it" {
   var (round, first, second, third) = lagoon()
   round.place(first, 1)
