@@ -20,6 +20,25 @@ pub type Logbook { pub readonly sea: Sea, voyages: List<Voyage> }
   claim @voyages.size == Sea.all.size
   claim every index, voyage in @voyages { Int(voyage.round.sea()) == index }
   claim every voyage in @voyages { 0 <= voyage.solved <= voyage.finished }
+  // What's done in one sea leaves the others alone.
+  claim every method {
+    every sea: Sea { sea == old @sea or identical(@voyage(sea), old @voyage(sea)) }
+  }
+  // Listens come back only with a new round.
+  claim every method except [begin] {
+    every sea: Sea {
+      @voyage(sea).round.heard.starts_with(old @voyage(sea).round.heard)
+    }
+  }
+  // Only `finish` gives out an answer or changes a record.
+  claim every method except [finish] {
+    every sea: Sea {
+      (voyage, was) = (@voyage(sea), old @voyage(sea))
+      (was.round.is_revealed or not voyage.round.is_revealed)
+        and voyage.finished == was.finished
+        and voyage.solved == was.solved
+    }
+  }
 
 pub Voyage is Json
 pub Logbook is Json
@@ -30,16 +49,30 @@ pub fn Logbook.new(seed: Seed) -> Logbook {
 
 pub fn Logbook.voyage(self, sea: Sea) -> read Voyage { @voyages[Int(sea)] }
 
-pub fn Logbook.sail_to(edit self, sea: Sea) { @sea = sea }
+pub fn Logbook.sail_to(edit self, sea: Sea) {
+  claim identical(self, Logbook { ..old self, sea })
+
+  @sea = sea
+}
 
 // Starts a new round in the sea that's showing.
 pub fn Logbook.begin(edit self, seed: Seed) {
+  claim @voyage(@sea).round.seed() == seed
+  claim @voyage(@sea).round.heard.is_empty() and not @voyage(@sea).round.is_revealed
+
   edit voyage = @voyages[Int(@sea)]
   voyage.round = Round(@sea, seed)
   voyage.notes = Map()
 }
 
-pub fn Logbook.listen(edit self, whale: Whale) -> Song? { @voyages[Int(@sea)].round.listen(whale) }
+pub fn Logbook.listen(edit self, whale: Whale) -> Song? {
+  // Each song that's given out is paid for in the logbook itself, which is what's saved.
+  spec was = old @voyage(@sea).round
+  claim (result is not none) == was.can_listen(whale)
+  claim @voyage(@sea).round.heard == if result is none { was.heard } else { was.heard + [whale] }
+
+  @voyages[Int(@sea)].round.listen(whale)
+}
 
 pub fn Logbook.place(edit self, whale: Whale, stop: Int) {
   @voyages[Int(@sea)].round.place(whale, stop)
@@ -58,6 +91,14 @@ pub fn Logbook.finish(edit self) -> Bool {
   // A round is counted when it's revealed, and never again.
   claim result == (@voyage(@sea).round.is_revealed and not old @voyage(@sea).round.is_revealed)
   claim @voyage(@sea).finished == old @voyage(@sea).finished + Int(result)
+
+  // Any round with a whale at every stop can be revealed, and only a perfect one counts as solved.
+  spec was = old @voyage(@sea)
+  claim result == (not was.round.is_revealed and not was.round.guess.has(none))
+  claim @voyage(@sea).solved
+    == was.solved + Int(result and @voyage(@sea).round.score() == some(@sea.stops))
+
+  claim @voyage(@sea).round.guess == was.round.guess
 
   edit voyage = @voyages[Int(@sea)]
   if not voyage.round.finish() { return false }
