@@ -28,12 +28,18 @@ pub Crossing is Json
 // The same sea and seed always give the same crossing.
 pub fn Crossing.new(sea: Sea, seed: Seed) -> Crossing {
   claim result.sea == sea and result.seed == seed
+  claim every version in result.lineage.versions { version.size == sea.phrases }
+
+  // This holds because it's checked below, for every sea and seed.
+  claim is_solvable_by_ear(result.lineage.versions)
 
   // The whales and the songs are drawn from separate streams, so neither says anything of the
   // other.
   var songs = random.stream(seed, 2 * Int(sea)), whales = random.stream(seed, 2 * Int(sea) + 1)
   lineage = invent_lineage(edit songs, sea)
-  if not is_solvable_by_ear(lineage) { panic("a crossing has to have exactly one solution") }
+  if not is_solvable_by_ear(lineage.versions) {
+    panic("a crossing has to have exactly one solution")
+  }
 
   Crossing { sea, seed, lineage, route: [Whale.elder] + whales.sample(heirs, sea.stops) }
 }
@@ -62,13 +68,14 @@ pub fn Crossing.song_of(self, whale: Whale) -> Song? {
   @lineage.versions[try @route.find(whale)]
 }
 
-fn is_solvable_by_ear(lineage: Lineage) -> Bool {
-  heard = lineage.versions.map(version => sounds(version))
-  ear.orders_that_fit(heard[0], heard[1..]) == [List.filled_by(lineage.edits.size, step => step)]
+// Whether the order that these are in is the only one that fits their sounds.
+fn is_solvable_by_ear(versions: [Song]) -> Bool {
+  heard = versions.map(version => sounds(version))
+  ear.orders_that_fit(heard[0], heard[1..]) == [List.filled_by(heard.size - 1, step => step)]
 }
 
 fn invent_lineage(edit rng: Rng, sea: Sea) -> Lineage {
-  claim result.edits.size == sea.stops
+  claim result.edits.size == sea.stops and result.versions[0].size == sea.phrases
 
   var lineage = Lineage(invent_song(edit rng, sea.phrases))
   for choices in plan_changes(edit rng, sea.stops) {
@@ -81,7 +88,7 @@ fn invent_lineage(edit rng: Rng, sea: Sea) -> Lineage {
 }
 
 fn invent_song(edit rng: Rng, phrases: Size) -> Song {
-  claim has_distinct_moans(result)
+  claim has_distinct_moans(result) and result.size == min(phrases, Moan.all.size)
 
   rng.sample(Moan.all, phrases).map(moan => Phrase { moan, clicks: 1 + rng.below(most_clicks) })
 }

@@ -18,6 +18,18 @@ test "the singers' songs, as they're listed, fit the route and no other order" (
   expect orders.map(order => order.map(index => singers[index])) == [crossing.route[1..].list()]
 }
 
+// No Lineage can hold the bad ones, so this is the only place where the check is seen to say no.
+test "the check by ear refuses songs that fit two orders, another order or none" {
+  songs = [Moan.rise, Moan.hum, Moan.growl].map(moan => [Phrase { moan, clicks: 2 }].list())
+  [rise, hum, growl] = songs else panic("three songs")
+  short_hum: Song = [Phrase { moan: :hum, clicks: 1 }]
+  expect is_solvable_by_ear([rise, hum, short_hum])
+  expect not is_solvable_by_ear([rise, hum, growl])
+  expect not is_solvable_by_ear([rise, short_hum, hum])
+  expect not is_solvable_by_ear([rise, short_hum])
+  expect not is_solvable_by_ear([rise, hum, hum])
+}
+
 test "a seed always gives the same crossing, and the next seed gives another" {
   expect Crossing(:deep, 7) == Crossing(:deep, 7)
   expect Crossing(:deep, 7).lineage != Crossing(:deep, 8).lineage
