@@ -49,6 +49,67 @@ test "every voice is heard about as often at every stop" {
   }
 }
 
+// Expects `kinds` different outcomes, each about as common as the rest. For fair draws, the sum
+// below is near `kinds - 1`, and is very seldom five standard deviations above that.
+fn expect_even(outcomes: [Text], kinds: Int) {
+  var times = Map<Text, Int>()
+  for outcome in outcomes { times.get_or_insert(outcome, 0) += 1 }
+  expect times.size == kinds
+
+  mean = F64(outcomes.size) / F64(kinds)
+  chi_square = times.values().sum(count => (F64(count) - mean).pow(2.0) / mean)
+  expect chi_square < F64(kinds - 1) + 5.0 * (2.0 * F64(kinds - 1)).sqrt()
+}
+
+fn many_crossings(sea: Sea) -> List<Crossing> {
+  List.filled_by(4200, seed => Crossing(sea, u32(seed)))
+}
+
+// Voices that always came round in one cycle would still be at each stop equally often.
+test "the voices at two stops say nothing of the voice at the next" {
+  set_time_limit(120s)
+  for sea in Sea.all {
+    routes = many_crossings(sea).map(crossing => crossing.route.map(whale => whale.title))
+    for stop in 3..=sea.stops {
+      expect_even(routes.map(route => route[stop - 2..=stop].join(" ")), 7 * 6 * 5)
+    }
+  }
+}
+
+test "a voice says nothing of the original song, or of the change that it makes" {
+  set_time_limit(120s)
+  for sea in Sea.all {
+    crossings = many_crossings(sea)
+    for stop in 1..=sea.stops {
+      expect_even(
+        crossings.map(it => "{it.route[stop].title} {it.lineage.versions[0][0].moan.name}"),
+        7 * 7,
+      )
+      expect_even(
+        crossings.map(it => "{it.route[stop].title} {kind_of(it.lineage.edits[stop - 1].change)}"),
+        7 * 3,
+      )
+    }
+  }
+}
+
+table kind_of(change: Change) -> Str {
+  :alter_moan(_) => "alters"
+  :repeat_phrase => "repeats"
+  :drop_click    => "drops"
+}
+
+// A first visit gives all four seas the same seed.
+test "one sea's route says nothing of the next sea's" {
+  set_time_limit(120s)
+  firsts = Sea.all.map(sea => many_crossings(sea).map(crossing => crossing.route[1].title))
+  for later, whales in firsts {
+    for earlier in firsts[..later] {
+      expect_even(List.filled_by(whales.size, seed => "{earlier[seed]} {whales[seed]}"), 7 * 7)
+    }
+  }
+}
+
 test "a whale that isn't on the route has no song" {
   crossing = Crossing(:lagoon, 1)
   expect heirs.count(whale => crossing.song_of(whale) is none) == 4
