@@ -33,19 +33,41 @@ pub fn Excerpt.playheads(self) -> List<Playhead> {
 }
 
 pub fn unseen_song(voice: Whale, take phrases: Song) -> Excerpt {
+  claim result.voice == voice and result.phrases == phrases
+
+  // Only the sound depends on the song.
+  claim result.caption == "{voice.title} is singing…" and result.playheads().is_empty()
+
   Excerpt { voice, phrases, caption: "{voice.title} is singing…", is_paid_for: true }
 }
 
 pub fn whole_song(answer: Crossing, stop: Int) -> Excerpt {
+  claim result.voice == answer.route[stop] and result.phrases == answer.lineage.versions[stop]
+
   song = unseen_song(answer.route[stop], answer.lineage.versions[stop])
   Excerpt { ..song, drawn_at: Cell { stop, phrase: 0 }, is_paid_for: false }
 }
 
 pub fn one_phrase(answer: Crossing, cell: Cell) -> Excerpt {
+  claim result.voice == answer.route[cell.stop] and result.drawn_at == some(cell)
+  claim result.phrases == [answer.lineage.versions[cell.stop][cell.phrase]]
+
   voice = answer.route[cell.stop]
   phrase = answer.lineage.versions[cell.stop][cell.phrase]
   caption = "{voice.title}'s {describe_phrase(phrase)}"
   Excerpt { voice, phrases: [phrase], caption, drawn_at: cell }
+}
+
+// Whether these are the phrase that was changed at this stop, as its singer learned it and as she
+// passed it on, both in her voice.
+spec fn play_the_change(answer: Crossing, stop: Int, before: Excerpt, after: Excerpt) -> Bool {
+  require 1 <= stop < answer.route.size
+
+  phrase = answer.lineage.edits[stop - 1].phrase
+  before.phrases == [answer.lineage.versions[stop - 1][phrase]]
+    and after.phrases == [answer.lineage.versions[stop][phrase]]
+    and before.voice == answer.route[stop]
+    and after.voice == answer.route[stop]
 }
 
 // The phrase that was changed at this stop, as it arrived and then as it left.
@@ -57,6 +79,7 @@ pub fn one_change(answer: Crossing, stop: Int) -> List<Excerpt> {
   claim result[0].phrases.size == 1 and result[1].phrases.size == 1
   claim result[0].phrases[0].changed(answer.lineage.edits[stop - 1].change)
     == some(result[1].phrases[0])
+  claim play_the_change(answer, stop, result[0], result[1])
 
   phrase = answer.lineage.edits[stop - 1].phrase
   before = one_phrase(answer, Cell { stop: stop - 1, phrase })
@@ -72,5 +95,11 @@ pub fn one_change(answer: Crossing, stop: Int) -> List<Excerpt> {
 }
 
 pub fn every_change(answer: Crossing) -> List<Excerpt> {
+  // No change is left out or played twice, and they come in the order that they were made.
+  claim result.size == 2 * answer.lineage.edits.size
+  claim every stop in 1..answer.route.size {
+    play_the_change(answer, stop, result[2 * stop - 2], result[2 * stop - 1])
+  }
+
   List.filled_by(answer.sea.stops, step => one_change(answer, step + 1)).flatten()
 }

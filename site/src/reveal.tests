@@ -124,6 +124,69 @@ test "the reveal plays each change on its own, before and after, and can do so a
   expect played() == tour + tour
 }
 
+// The Elder sings "hum . arch . rise . fall . .", and the route is Brine, Drift, Fathom, Alba,
+// Ember and Coral. This player has swapped the last two.
+fn revealed_in_the_ice() -> BrowserTab {
+  tab = open_crossing(:ice)
+  place_all(tab, ["Brine", "Drift", "Fathom", "Alba", "Coral", "Ember"])
+  tab.click("Reveal")
+  tab
+}
+
+test "in the largest sea, the reveal and each Hear button play all six changes" {
+  tab = revealed_in_the_ice()
+  wait_for_quiet(tab)
+  tour: List<Text> = [
+    "Brine: rise .",
+    "Brine: growl .",
+    "Drift: hum .",
+    "Drift: trill .",
+    "Fathom: fall . .",
+    "Fathom: fall .",
+    "Alba: arch .",
+    "Alba: arch",
+    "Ember: trill .",
+    "Ember: trill . trill .",
+    "Coral: arch",
+    "Coral: arch arch",
+  ]
+  expect played() == tour
+  for name in ["Brine", "Drift", "Fathom", "Alba", "Ember", "Coral"] {
+    tab.click("Hear {name}'s change")
+    wait_for_quiet(tab)
+  }
+
+  expect played() == tour + tour
+}
+
+test "in the largest sea, the reveal tells of every change and draws every phrase" {
+  tab = revealed_in_the_ice()
+  expect tab.texts(css("#verdict")) == ["You placed 4 of 6 whales"]
+  expect tab.texts(css(".guess.wrong")) == ["Stop 5, not 6", "Stop 6, not 5"]
+  expect tab.texts(css(".what p"))[1..] == [
+    "Brine turned the rising whoop into a low growl.",
+    "Drift turned the level hum into a high trill.",
+    "Fathom dropped a click after the falling cry.",
+    "Alba dropped a click after the arching wail.",
+    "Ember repeated the phrase with the high trill.",
+    "Coral repeated the phrase with the arching wail.",
+  ]
+  rows = [1, 2, 3, 4, 5, 6, 7]
+  expect rows.map(row => tab.count(in_ribbon(row, ".moan"))) == [4, 4, 4, 4, 4, 5, 6]
+  expect rows.map(row => tab.count(in_ribbon(row, ".mark:not(.dropped) .click")))
+    == [5, 5, 5, 4, 3, 4, 4]
+  expect rows.map(row => tab.count(in_ribbon(row, ".band"))) == [0, 1, 2, 3, 4, 5, 6]
+}
+
+test "in the largest sea, every phrase lines up with the one above it" {
+  tab = revealed_in_the_ice()
+  tab.resize(each(1280, 390), 800)
+  for phrase in 1..=4 {
+    moans = tab.bounding_boxes(css(".phrase:nth-child({phrase}) .mark:first-of-type .moan"))
+    expect moans.size == 7 and moans.all(box => box.x.is_near(moans[0].x, 2.0))
+  }
+}
+
 test "a song, a phrase or a change plays when it's pressed, in place of what was playing" {
   tab = revealed(["Ember", "Alba", "Coral"])
   tab.click("Play Alba's whole song")
