@@ -1,6 +1,6 @@
 // The player's attempt at one crossing: what she has heard, and where she has put each whale.
 import json { Json }
-import ./crossing { Crossing, Seed }
+import ./crossing { Crossing, Seed, the_list_hides_the_route }
 import ./sea { Sea }
 import ./song { Song }
 import ./whale { Whale }
@@ -191,4 +191,19 @@ spec fn right_before(round: Round, end: Int) -> Int {
   require 1 <= end <= round.guess.size
 
   range_list(1, end).count(stop => round.guess[stop] == some(round.crossing.route[stop]))
+}
+
+// Until the reveal, two rounds with the same whales and the same moves answer every question alike,
+// whatever their songs and routes. Only `listen` and `seed` tell them apart.
+pub proof fn a_round_hides_its_answer(a: Round, b: Round, whale: Whale) {
+  require not a.is_revealed and not b.is_revealed
+  require a.sea() == b.sea() and is_permutation(a.crossing.route, b.crossing.route)
+  require a.heard == b.heard and a.guess == b.guess
+  claim a.answer() is none and a.score() is none
+  claim a.singers() == b.singers() and a.is_under_way() == b.is_under_way()
+  claim a.stop_of(whale) == b.stop_of(whale) and a.empty_stops() == b.empty_stops()
+  claim a.listens_left(whale) == b.listens_left(whale)
+  claim a.can_listen(whale) == b.can_listen(whale) and a.can_move(whale) == b.can_move(whale)
+
+  the_list_hides_the_route(a.crossing, b.crossing)
 }

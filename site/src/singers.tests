@@ -1,5 +1,5 @@
-import test_tabs { css, open_tab, wait }
-import ./helpers { FakeSpeaker, advice, listen, open_crossing, played, wait_for_quiet }
+import test_tabs { BoundingBox, BrowserTab, css, open_tab, wait }
+import ./helpers { FakeSpeaker, advice, listen, open_crossing, place_all, played, wait_for_quiet }
 import ./speaker { Speaker }
 
 with test_tabs, Speaker = FakeSpeaker {}
@@ -112,4 +112,31 @@ test "nothing on the page depends on the songs or the route until the reveal" {
   })
 
   expect screens[0] == screens[1] and screens[0].2 > 0
+}
+
+// These two crossings have the same six whales, and none is at the same stop in both. The guess is
+// right for the first, so a page that let on when a whale was in its place would differ too.
+test "nothing's size or position depends on the songs or the route until the reveal" {
+  set_time_limit(120s)
+  sessions = [u32(13), u32(18)].map(seed => {
+    tab = open_crossing(:ice, seed)
+    tab.set_reduced_motion(true)
+    var seen = [layout(tab)].list()
+    listen(tab, "The Elder")
+    tab.click("Listen to Drift")
+    wait(2s)
+    seen.push(layout(tab))
+    wait_for_quiet(tab)
+    place_all(tab, ["Brine", "Drift", "Fathom", "Alba", "Ember", "Coral"])
+    seen.push(layout(tab))
+    tab.close()
+    seen
+  })
+
+  expect sessions[0] == sessions[1]
+  expect sessions[0][0] != sessions[0][1] and sessions[0][1] != sessions[0][2]
+}
+
+fn layout(tab: BrowserTab) -> (Text, List<BoundingBox>) {
+  (tab.screen(), tab.bounding_boxes(css("main > header *, .voyage *")))
 }
