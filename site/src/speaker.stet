@@ -33,6 +33,9 @@ pub WebAudio is Speaker {
   }
 
   fn play(self, sounds: [Sound], whale: Whale) {
+    // What the browser then does with the samples is checked by test/sound.mjs.
+    claim before synth.sing(sung, voice) { sung == sounds and voice == whale }
+
     Ocean { context, water } = speaker.ocean else return
     samples = synth.sing(sounds, whale)
     buffer = context.create_buffer(1, samples.size, synth.sample_rate)

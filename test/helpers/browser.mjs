@@ -1,0 +1,128 @@
+// Opens the built site in Chromium, for the few things that a page test can't observe.
+import { spawn } from "node:child_process"
+import { once } from "node:events"
+import fs from "node:fs"
+import http from "node:http"
+import os from "node:os"
+import path from "node:path"
+import { setTimeout as sleep } from "node:timers/promises"
+
+const content_types = { ".html": "text/html", ".js": "text/javascript", ".svg": "image/svg+xml" }
+
+// Calls `work` with a function that opens a page, and stops all that it started afterward.
+export async function with_browser(work) {
+  const program = find_chromium()
+  const server = await serve(process.env.SITE)
+  const profile = fs.mkdtempSync(path.join(os.tmpdir(), "whale-song-"))
+  const flags = ["--headless", "--remote-debugging-pipe", `--user-data-dir=${profile}`]
+  if (process.env.STET_NO_BROWSER_SANDBOX) flags.push("--no-sandbox")
+  const chromium = spawn(program, flags, { stdio: ["ignore", "ignore", "ignore", "pipe", "pipe"] })
+  const exited = once(chromium, "exit")
+  const send = connect(chromium)
+  try {
+    const site = `http://127.0.0.1:${server.address().port}`
+    await work((address, prepare) => open_page(send, site + address, prepare))
+  } finally {
+    send("Browser.close").catch(() => {})
+    await exited
+    server.close()
+    fs.rmSync(profile, { recursive: true, force: true, maxRetries: 10 })
+  }
+}
+
+// A missing browser fails the script, as it does the page tests, so that a check isn't lost quietly.
+function find_chromium() {
+  const names = ["chromium", "chromium-browser", "google-chrome", "chrome-headless-shell"]
+  const on_path = process.env.PATH.split(path.delimiter).flatMap(folder =>
+    names.map(name => path.join(folder, name)),
+  )
+  const found = process.env.CHROME_PATH ?? on_path.find(file => fs.existsSync(file))
+  if (!found) throw new Error("This needs Chromium, on PATH or named by CHROME_PATH.")
+  return found
+}
+
+async function serve(folder) {
+  const server = http.createServer((request, response) => {
+    const name = new URL(request.url, "http://site").pathname.replace(/\/$/, "/index.html")
+    fs.readFile(path.join(folder, name), (error, body) => {
+      const type = content_types[path.extname(name)] ?? "text/plain"
+      response.writeHead(error ? 404 : 200, { "content-type": type }).end(body)
+    })
+  })
+  await once(server.listen(0, "127.0.0.1"), "listening")
+  return server
+}
+
+// Speaks the DevTools protocol, in which each message is JSON followed by a zero byte.
+function connect(chromium) {
+  const waiting = new Map()
+  let last_id = 0
+  let unread = ""
+  chromium.stdio[4].setEncoding("utf8").on("data", text => {
+    const pieces = text.split("\0")
+    pieces[0] = unread + pieces[0]
+    unread = pieces.pop()
+    for (const reply of pieces.map(piece => JSON.parse(piece))) {
+      waiting.get(reply.id)?.(reply)
+      waiting.delete(reply.id)
+    }
+  })
+  chromium.on("exit", () => {
+    for (const answer of waiting.values()) answer({ error: { message: "Chromium has gone" } })
+  })
+
+  return async (method, params = {}, sessionId = undefined) => {
+    const id = ++last_id
+    chromium.stdio[3].write(JSON.stringify({ id, method, params, sessionId }) + "\0")
+    const { result, error } = await new Promise(answer => waiting.set(id, answer))
+    if (error) throw new Error(`${method}: ${error.message}`)
+    return result
+  }
+}
+
+// Each page has storage of its own. `prepare` runs in it before any of the site's code.
+async function open_page(send, url, prepare = () => {}) {
+  const { browserContextId } = await send("Target.createBrowserContext")
+  const { targetId } = await send("Target.createTarget", { url: "about:blank", browserContextId })
+  const { sessionId } = await send("Target.attachToTarget", { targetId, flatten: true })
+  await send("Page.enable", {}, sessionId)
+  await send("Page.addScriptToEvaluateOnNewDocument", { source: `(${prepare})()` }, sessionId)
+  await send("Page.navigate", { url }, sessionId)
+
+  // Runs a function in the page. It can use only its arguments and the page's globals.
+  async function run(action, ...args) {
+    const expression = `(${action})(...${JSON.stringify(args)})`
+    const options = { expression, awaitPromise: true, returnByValue: true }
+    const { result, exceptionDetails } = await send("Runtime.evaluate", options, sessionId)
+    if (exceptionDetails) throw new Error(exceptionDetails.exception.description)
+    return result.value
+  }
+
+  async function wait_until(condition, ...args) {
+    for (let tries = 0; !(await run(condition, ...args)); tries++) {
+      if (tries === 3000) throw new Error(`The page never got to ${condition}, with [${args}]`)
+      await sleep(20)
+    }
+  }
+
+  const click = label => run(label => document.querySelector(`[aria-label="${label}"]`).click(), label)
+  const is_singing = () => document.querySelector(".singing") !== null
+  const is_quiet = () => document.querySelector(".prompt button:not(.primary)") === null
+
+  // The page has followed a link once it has cleared the address's query.
+  await wait_until(() => document.querySelector(".singer") !== null && location.search === "")
+  return {
+    run,
+    wait_until,
+    click,
+    async begin_listen(name) {
+      await click(`Listen to ${name}`)
+      await wait_until(is_singing)
+    },
+    // The song may have ended by itself, on a slow machine.
+    async hush() {
+      await run(() => document.querySelector(".prompt button:not(.primary)")?.click())
+      await wait_until(is_quiet)
+    },
+  }
+}
