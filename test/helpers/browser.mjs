@@ -81,7 +81,7 @@ function connect(chromium) {
 }
 
 // Each page has storage of its own. `prepare` runs in it before any of the site's code.
-async function open_page(send, url, prepare = () => {}) {
+async function open_page(send, url, prepare) {
   const { browserContextId } = await send("Target.createBrowserContext")
   const { targetId } = await send("Target.createTarget", { url: "about:blank", browserContextId })
   const { sessionId } = await send("Target.attachToTarget", { targetId, flatten: true })
