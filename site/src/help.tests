@@ -34,6 +34,15 @@ test "closing the guide ends its example" {
   expect played().size == 1 and tab.count(role(:dialog)) == 0
 }
 
+test "the guide says so if the browser makes no sound" {
+  tab = open_crossing()
+  tab.click(role(:button, "How to play"))
+  Speaker.wake.answer_next(:unavailable)
+  tab.click("level hum")
+  expect played().is_empty()
+  expect tab.texts(css(".guide .warning")) == ["This browser wouldn't play any sound."]
+}
+
 test "the guide never cuts short a listen" {
   tab = open_crossing()
   tab.click("Listen to The Elder")

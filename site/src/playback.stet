@@ -27,7 +27,10 @@ pub action play(excerpts: List<Excerpt>) {
   restart if running
 
   fall_silent()
-  if not await wake() { return }
+
+  // The speaker was woken before the listen was spent, and it's too late now to take no for an answer.
+  was_woken = excerpts.any(excerpt => excerpt.is_paid_for)
+  if not was_woken and not await wake() { return }
   for excerpt in excerpts { await sing(excerpt) }
   fall_silent()
 }

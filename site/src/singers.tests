@@ -85,6 +85,23 @@ test "a browser that makes no sound costs no listen, and the page says so" {
   expect advice(tab) == "The Elder is singing…"
 }
 
+test "a listen that has been spent is played, even if the browser would now say no" {
+  tab = open_crossing()
+  Speaker.wake.answer_next(:ready)
+  Speaker.wake.answer_next(each(:unavailable, :timed_out))
+  tab.click("Listen to The Elder")
+  wait(4s)
+  expect tab.texts(css(".listens"))[0] == "5 left"
+  expect played().size == 1 and advice(tab) == "The Elder is singing…"
+
+  // The refusal meets the next listen instead, before that's spent.
+  wait_for_quiet(tab)
+  tab.click("Listen to The Elder")
+  wait(4s)
+  expect advice(tab).starts_with("This browser wouldn't play any sound")
+  expect tab.texts(css(".listens"))[0] == "5 left" and played().size == 1
+}
+
 test "notes stay with their whale and their sea, through a song and a reload" {
   tab = open_crossing()
   tab.click("Listen to The Elder")
