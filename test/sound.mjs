@@ -1,6 +1,7 @@
 #!/usr/bin/env node
 // Listens to the built page. The page tests use a fake speaker, so this is what checks the real one.
 import assert from "node:assert/strict"
+import { setTimeout as sleep } from "node:timers/promises"
 import { with_browser } from "./helpers/browser.mjs"
 import { bursts, clip, decibels, hertz_at, transcribe } from "./helpers/listener.mjs"
 import { finish_recording, install_recorder, play_until } from "./helpers/recorder.mjs"
@@ -72,8 +73,9 @@ async function hush_fades_a_song_out_and_the_next_is_heard(open) {
   }
 }
 
+const listens = () => document.querySelector(".listens").textContent
+
 async function a_browser_that_makes_no_sound_costs_no_listen(open) {
-  const listens = () => document.querySelector(".listens").textContent
   for (const refuse of [() => (window.refuses_sound = true), () => delete window.AudioContext]) {
     const page = await open("/?sea=ice&song=13", install_recorder)
     await page.run(refuse)
@@ -83,8 +85,27 @@ async function a_browser_that_makes_no_sound_costs_no_listen(open) {
   }
 }
 
+async function leaving_while_the_speaker_wakes_costs_no_listen(open) {
+  const page = await open("/?sea=ice&song=13", install_recorder)
+  async function sail_to(index, cards) {
+    await page.run(index => document.querySelectorAll("[role=tab]")[index].click(), index)
+    await page.wait_until(cards => document.querySelectorAll(".singer").length === cards, cards)
+  }
+
+  await page.run(() => void (window.waking = new Promise(done => (window.finish_waking = done))))
+  await page.click("Listen to The Elder")
+  await page.wait_until(() => window.recorder !== undefined)
+  await sail_to(0, 4)
+  await page.run(() => finish_waking())
+  await sleep(200)
+  assert.equal(await page.run(listens), "6 left")
+  await sail_to(3, 7)
+  assert.equal(await page.run(listens), "4 left")
+}
+
 await with_browser(async open => {
   await each_whale_is_heard_to_sing_its_version(open)
   await hush_fades_a_song_out_and_the_next_is_heard(open)
   await a_browser_that_makes_no_sound_costs_no_listen(open)
+  await leaving_while_the_speaker_wakes_costs_no_listen(open)
 })

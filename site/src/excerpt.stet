@@ -33,7 +33,7 @@ pub fn Excerpt.playheads(self) -> List<Playhead> {
 }
 
 pub fn unseen_song(voice: Whale, take phrases: Song) -> Excerpt {
-  claim result.voice == voice and result.phrases == phrases
+  claim result.voice == voice and result.phrases == phrases and result.is_paid_for
 
   // Only the sound depends on the song.
   claim result.caption == "{voice.title} is singing…" and result.playheads().is_empty()
@@ -43,6 +43,7 @@ pub fn unseen_song(voice: Whale, take phrases: Song) -> Excerpt {
 
 pub fn whole_song(answer: Crossing, stop: Int) -> Excerpt {
   claim result.voice == answer.route[stop] and result.phrases == answer.lineage.versions[stop]
+  claim result.drawn_at == some(Cell { stop, phrase: 0 }) and not result.is_paid_for
 
   song = unseen_song(answer.route[stop], answer.lineage.versions[stop])
   Excerpt { ..song, drawn_at: Cell { stop, phrase: 0 }, is_paid_for: false }

@@ -42,6 +42,25 @@ test "listens run out, and neither a reload nor a second tab brings more" {
   expect played().size == 5
 }
 
+test "three tabs that listen at once share a whale's two listens" {
+  tabs = [open_crossing(:ice), open_tab("/"), open_tab("/")]
+  listen(tabs[0], "The Elder")
+  for tab in tabs { tab.press_in("Listen to Alba", "enter") }
+  expect played().size == 3 and tabs.map(tab => tab.is_visible("Hush")) == [true, true, false]
+  expect tabs.all(tab => tab.texts(css(".listens"))[1] == "0 left")
+}
+
+test "a tab that hasn't yet heard of another's listens can't spend them again" {
+  tab = open_crossing(:ice)
+  listen(tab, "The Elder")
+  saved = tab.stored(:local, "logbook") else panic("a listen is saved")
+  spent = saved.replace(`"heard":["elder"]`, `"heard":["elder","alba","alba"]`)
+  tab.store(:local, "logbook", spent, is_heard: false)
+  expect tab.texts(css(".listens"))[1] == "2 left"
+  tab.click("Listen to Alba")
+  expect played().size == 1 and tab.texts(css(".listens"))[1] == "0 left"
+}
+
 test "pressing twice, or during a song, spends nothing more" {
   tab = open_crossing()
   tab.double_click("Listen to The Elder")

@@ -21,7 +21,9 @@ export function install_recorder() {
       return this.#is_allowed ? "running" : "suspended"
     }
 
+    // A test can set `refuses_sound`, or make this slow by setting `waking` to a promise.
     async resume() {
+      await window.waking
       if (window.refuses_sound) throw new DOMException("Not allowed", "NotAllowedError")
       this.#is_allowed = true
     }
