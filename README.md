@@ -22,23 +22,36 @@ The page synthesizes all of its sound.
 It's written in Stet, whose pages are experimental. It has been tried only in Chromium, and its sound
 has been measured, but not yet judged by a person's ear.
 
-    stet run --watch    # serves it at http://127.0.0.1:8080, and needs Node 22.15 or later
-    stet test           # some of the tests need Chromium
+    stet run --watch     # serves it at http://127.0.0.1:8080, and needs Node 22.15 or later
+    stet test --scripts  # the scripts and some of the tests need Chromium
     stet prove
-    stet release        # writes the site to site/dist
+    stet release         # writes the site to site/dist
 
 ## The rules that it keeps
 
+The proofs are about values: songs as lists of phrases, rounds, the logbook, and what's chosen to be
+played. They stop at the samples and the screen. All that's heard or drawn is only tested, and so is
+the code that passes a press on to the rules.
+
 | Rule | Proved | Only tested, or checked as it runs |
 |-|-|-|
-| Neighboring versions differ by exactly one edit. | For every puzzle, as a list of phrases. | That each moan and click can be recognized in the samples, in every voice. |
-| No later edit undoes or hides an earlier one. | Whatever a singer changed stays as she left it, so a song's changes from the original add up to its stop. | |
-| The true order is the only one that fits. | No other order has each version one edit from the last, even if an edit may run backward. | Each new puzzle is also solved from its bare sounds, and is refused unless it has that one solution. That making a puzzle always succeeds is tested. |
-| A voice gives no hint of its place. | The cards come in the same order, whatever route their whales are in. | Each voice is at each stop about equally often. A whale has one voice, and the synthesizer is never told its stop. |
-| Replays are limited, and the original comes first. | No round has more listens than its sea allows, or begins with another whale. Each listen gives that whale's own version. | That the page plays only what a listen gave, and that a reload or a second tab brings no more. |
-| There's no picture of the sound until the reveal. | A round gives out its answer only once it's revealed, which needs a whale at every stop. | That the page shows nothing that depends on the songs before then. |
-| The guess is judged fairly. | No whale is at two stops, and a score is perfect just when every whale is at its true stop. | Lower scores, swapping, dragging and the record of solved puzzles. |
-| The reveal plays each change on its own. | A change's two excerpts are one phrase in one voice, and differ by that change alone. | That they're played, that the ribbons line up and show what was sung, and what the words say. |
+| Neighboring versions differ by exactly one edit. | For every puzzle, as a list of phrases. A phrase's sounds are its moan and its clicks, once or twice. | That each moan and click can be recognized in every voice, by its shape alone. |
+| No later edit undoes or hides an earlier one. | Whatever a singer changed stays as she left it, so a song's changes from the original add up to its stop. An edit is accepted just when the rules allow it. | |
+| The true order is the only one that fits. | No other order has each version one edit from the last, even if an edit may run backward. | Each new puzzle is also solved from its bare sounds as it's made, and is refused unless it has that one solution. It's proved that no seed skips that check. The solver is tested, and so is that making a puzzle always succeeds. |
+| A voice gives no hint of its place. | The list of singers is the same, whatever route they're in. | Each voice is at each stop about equally often, whatever the voices before it, the song's first moan, the kind of change that it makes, or who is first in another sea. |
+| Replays are limited, and the original comes first. | No round has more listens than its sea allows, or begins with another whale. After the Elder, no listen that's left is refused until the reveal. A round gives that whale's own version, and the logbook counts it. Listens come back only with a new round. | That the page plays only what a listen gave, and that a reload or other tabs bring no more. |
+| There's no picture of the sound until the reveal. | A round gives out its answer only once it's revealed, which needs a whale at every stop. Until then, its songs and route make no difference to its list of singers, its listens left or the moves that it allows. | That two puzzles with the same whales give the same markup and layout, move by move. |
+| The guess is judged fairly. | No whale is at two stops, and two that meet change places. The score is the number at their true stops. Any full round can be revealed, is counted once, and is solved just when its score is perfect. | The buttons, dragging, and the words of the verdict. |
+| The reveal plays each change on its own. | The tour has every change once, in order. Each is the phrase as its singer learned it and as she left it, in her voice, and differs by that change alone. | That they're played, that the ribbons line up and show what was sung, and what the words say. |
+| The page makes its own sound. | The speaker asks the synthesizer for no other song or voice than it was given. | That the built page's output, echo included, has each whale's whole song, on time and without clipping, and that Hush fades it out. |
+
+A round's seed is enough to make its answer again, and a link has to carry it. So package.stet says
+which modules may read a seed, make a puzzle, play on with a copy of a round or read the saved game,
+and `stet check` refuses a view that tries. The modules that it lists are trusted, and it doesn't name
+every way to write JSON. Beyond it, there are only the tests above.
+
+The scripts in test/ open the built site in Chromium. sound.mjs renders the page's Web Audio offline
+and writes down what it hears, so no test involves a real sound device. secrecy.mjs compares markup.
 
 ## What it does where the brief is silent
 
@@ -51,7 +64,8 @@ has been measured, but not yet judged by a person's ear.
   the browser refuses to play sound.
 - Each sea keeps its round, notes and record in the browser. A new song is offered after the reveal.
   A friend's link can bring one sooner, and asks before it replaces a round that you've begun to hear.
-- The answer is in the browser's storage, so the limits bind only a player who wants them to.
+- The answer is in the browser's storage, so the limits bind only a player who wants them to. If
+  that storage is full, a reload forgets the listens that couldn't be saved.
 
 ## The code
 
