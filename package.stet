@@ -4,7 +4,7 @@ stet 56 sha384:658c0ceddce032c2ec93ad0d6c2df790ca35b82e3f3ce2910de0543e517042ed5
 limits site
   may connect to self
 
-  // A view gets the answer from `Round.answer` or not at all. It can't make the crossing again,
+  // A view has to wait for `Round.answer`. It can't make the crossing again,
   only site/src/round may use site/src/crossing.Crossing.new
   only site/src/logbook may use site/src/round.Round.new
   only site/src/game may use site/src/logbook.Logbook.new, site/src/logbook.Logbook.begin

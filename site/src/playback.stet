@@ -28,7 +28,8 @@ pub action play(excerpts: List<Excerpt>) {
 
   fall_silent()
 
-  // The speaker was woken before the listen was spent, and it's too late now to take no for an answer.
+  // The speaker was woken before the listen was spent, and it's too late now to take no for an
+  // answer.
   was_woken = excerpts.any(excerpt => excerpt.is_paid_for)
   if not was_woken and not await wake() { return }
   for excerpt in excerpts { await sing(excerpt) }
