@@ -51,6 +51,17 @@ test "a link asks before it replaces a round that's under way" {
   expect names(tab)[1..].join(" ") == expected.join(" ")
 }
 
+test "a link that's accepted in two tabs begins its round only once" {
+  listen(open_crossing(seed: 1), "The Elder")
+  (forgotten, tab) = (open_tab(link), open_tab(link))
+  tab.click("Open it")
+  listen(tab, "The Elder")
+  tab.type("Notes on The Elder", "down 1, wobble 2")
+  forgotten.click("Open it")
+  expect tab.texts(css(".listens")) == ["5 left", "4 left", "4 left", "4 left"]
+  expect tab.value("Notes on The Elder") == "down 1, wobble 2"
+}
+
 test "a broken link says so, and leaves the game as it was" {
   tab = open_crossing()
   tab.visit(
