@@ -24,11 +24,18 @@ pub type Logbook { pub readonly sea: Sea, voyages: List<Voyage> }
   claim every method {
     every sea: Sea { sea == old @sea or identical(@voyage(sea), old @voyage(sea)) }
   }
-  // Listens come back only with a new round.
-  claim every method except [begin] {
+  // For as long as a sea has the same puzzle, no listen comes back and its answer stays out.
+  claim every method {
     every sea: Sea {
-      @voyage(sea).round.heard.starts_with(old @voyage(sea).round.heard)
+      (round, was) = (@voyage(sea).round, old @voyage(sea).round)
+      if round.seed() == was.seed() {
+        round.heard.starts_with(was.heard) and (round.is_revealed or not was.is_revealed)
+      }
     }
+  }
+  // Only `begin` changes the puzzle.
+  claim every method except [begin] {
+    every sea: Sea { @voyage(sea).round.seed() == old @voyage(sea).round.seed() }
   }
   // Only `finish` gives out an answer or changes a record.
   claim every method except [finish] {
