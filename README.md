@@ -39,7 +39,7 @@ the code that passes a press on to the rules.
 | No later edit undoes or hides an earlier one. | Whatever a singer changed stays as she left it, so a song's changes from the original add up to its stop. An edit is accepted just when the rules allow it. | |
 | The true order is the only one that fits. | No other order has each version one edit from the last, even if an edit may run backward. | Each new puzzle is also solved from its bare sounds as it's made, and is refused unless it has that one solution. It's proved that no seed skips that check. The solver is tested, and so is that making a puzzle always succeeds. |
 | A voice gives no hint of its place. | The list of singers is the same, whatever route they're in. | Each voice is at each stop about equally often, whatever the voices before it, the song's first moan, the kind of change that it makes, or who is first in another sea. |
-| Replays are limited, and the original comes first. | No round has more listens than its sea allows, or begins with another whale. After the Elder, no listen that's left is refused until the reveal. A round gives that whale's own version, and the logbook counts it. Listens come back only with a new round. | That the page plays only what a listen gave, and that a reload or other tabs bring no more. |
+| Replays are limited, and the original comes first. | No round has more listens than its sea allows, or begins with another whale. After the Elder, no listen that's left is refused until the reveal. A round gives that whale's own version, and the logbook counts it. Listens come back only with another puzzle. | That the page plays only what a listen gave, and that a reload or other tabs bring no more. |
 | There's no picture of the sound until the reveal. | A round gives out its answer only once it's revealed, which needs a whale at every stop. Until then, its songs and route make no difference to its list of singers, its listens left or the moves that it allows. | That two puzzles with the same whales give the same markup and layout, move by move. |
 | The guess is judged fairly. | No whale is at two stops, and two that meet change places. The score is the number at their true stops. Any full round can be revealed, is counted once, and is solved just when its score is perfect. | The buttons, dragging, and the words of the verdict. |
 | The reveal plays each change on its own. | The tour has every change once, in order. Each is the phrase as its singer learned it and as she left it, in her voice, and differs by that change alone. | That they're played, that the ribbons line up and show what was sung, and what the words say. |

@@ -62,11 +62,16 @@ pub fn Logbook.sail_to(edit self, sea: Sea) {
   @sea = sea
 }
 
-// Starts a new round in the sea that's showing.
+// Starts a new round in the sea that's showing, unless that already has this puzzle.
 pub fn Logbook.begin(edit self, seed: Seed) {
   claim @voyage(@sea).round.seed() == seed
-  claim @voyage(@sea).round.heard.is_empty() and not @voyage(@sea).round.is_revealed
+  claim if old @voyage(@sea).round.seed() == seed {
+    identical(self, old self)
+  } else {
+    @voyage(@sea).round.heard.is_empty() and not @voyage(@sea).round.is_revealed
+  }
 
+  if @voyage(@sea).round.seed() == seed { return }
   edit voyage = @voyages[Int(@sea)]
   voyage.round = Round(@sea, seed)
   voyage.notes = Map()
