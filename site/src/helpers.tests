@@ -25,10 +25,10 @@ pub FakeSpeaker is Speaker {
 //     Ember      fall . trill . growl . .          drops a click
 //     Alba       fall . trill . trill . growl . .  repeats a phrase
 //     Coral      fall . trill . trill . rise . .   alters a moan
-pub fn open_crossing(sea: Sea = :lagoon, seed: Seed = 13) -> BrowserTab {
+pub fn open_crossing(sea: Sea = :lagoon, seed: Seed = 13, browser: Str = "tab") -> BrowserTab {
   var logbook = Logbook(seed)
   logbook.sail_to(sea)
-  tab = open_blank_tab()
+  tab = open_blank_tab(browser: browser)
   tab.store(:local, "logbook", json.encode(logbook))
   tab.visit("/")
   tab

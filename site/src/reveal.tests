@@ -107,6 +107,15 @@ test "a new song starts afresh" {
   expect on_chart(tab) == ["The Elder at Cradle Bay"] and tab.count(css(".mark")) == 0
 }
 
+test "a tab that hasn't yet heard of another's new song doesn't replace it" {
+  tab = revealed(["Ember", "Alba", "Coral"])
+  other = open_crossing(seed: 2, browser: "other")
+  listen(other, "The Elder")
+  tab.store(:local, "logbook", other.stored(:local, "logbook"), is_heard: false)
+  tab.click("New song")
+  expect tab.texts(css(".listens")) == ["5 left", "4 left", "4 left", "4 left"]
+}
+
 test "the reveal plays each change on its own, before and after, and can do so again" {
   tab = revealed(["Ember", "Alba", "Coral"])
   wait_for_quiet(tab)

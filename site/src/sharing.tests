@@ -51,6 +51,32 @@ test "a link asks before it replaces a round that's under way" {
   expect names(tab)[1..].join(" ") == expected.join(" ")
 }
 
+test "a link asks before it replaces notes or a route, even if nothing has been heard" {
+  tab = open_crossing(seed: 1)
+  if each(true, false) {
+    tab.type("Notes on Gale", "last?")
+  } else {
+    tab.click("Put Gale at stop 3")
+  }
+
+  saved = tab.stored(:local, "logbook")
+  tab.visit(link)
+  expect tab.stored(:local, "logbook") == saved
+  tab.click("Open it")
+  expect names(tab) == ["The Elder", "Alba", "Coral", "Ember"]
+}
+
+test "a link asks again if another round has been begun since it asked" {
+  listen(open_crossing(seed: 1), "The Elder")
+  (forgotten, tab) = (open_tab(link), open_tab("/?sea=lagoon&song=2"))
+  tab.click("Open it")
+  listen(tab, "The Elder")
+  forgotten.click("Open it")
+  expect names(tab) == ["The Elder", "Brine", "Drift", "Fathom"]
+  forgotten.click("Open it")
+  expect names(tab) == ["The Elder", "Alba", "Coral", "Ember"]
+}
+
 test "a link that's accepted in two tabs begins its round only once" {
   listen(open_crossing(seed: 1), "The Elder")
   (forgotten, tab) = (open_tab(link), open_tab(link))
