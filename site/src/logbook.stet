@@ -37,6 +37,13 @@ pub type Logbook { pub readonly sea: Sea, voyages: List<Voyage> }
   claim every method except [begin] {
     every sea: Sea { @voyage(sea).round.seed() == old @voyage(sea).round.seed() }
   }
+  // A round that the player has put anything into isn't replaced until it has been revealed.
+  claim every method {
+    every sea: Sea {
+      was = old @voyage(sea)
+      if holds_work(was) { @voyage(sea).round.seed() == was.round.seed() }
+    }
+  }
   // Only `finish` gives out an answer or changes a record.
   claim every method except [finish] {
     every sea: Sea {
@@ -49,6 +56,13 @@ pub type Logbook { pub readonly sea: Sea, voyages: List<Voyage> }
 
 pub Voyage is Json
 pub Logbook is Json
+
+spec fn holds_work(voyage: Voyage) -> Bool {
+  not voyage.round.is_revealed
+    and (voyage.round.heard.size > 0
+      or any stop in 1..voyage.round.guess.size { voyage.round.guess[stop] is not none }
+      or any _, note in voyage.notes { note != "" })
+}
 
 pub fn Logbook.new(seed: Seed) -> Logbook {
   Logbook { sea: :lagoon, voyages: Sea.all.map(sea => Voyage { round: Round(sea, seed) }) }
