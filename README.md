@@ -63,7 +63,8 @@ and writes down what it hears, so no test involves a real sound device. secrecy.
 - A listen is spent when it starts, even if you hush it or leave for another sea. None is spent if
   the browser refuses to play sound.
 - Each sea keeps its round, notes and record in the browser. A new song is offered after the reveal.
-  A friend's link can bring one sooner, and asks before it replaces a round that you've begun to hear.
+  A friend's link can bring one sooner, and asks before it replaces a round in which you've
+  listened, placed a whale or written a note.
 - The answer is in the browser's storage, so the limits bind only a player who wants them to. If
   that storage is full, a reload forgets the listens that couldn't be saved.
 

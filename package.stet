@@ -7,7 +7,7 @@ limits site
   // A view has to wait for `Round.answer`. It can't make the crossing again,
   only site/src/round may use site/src/crossing.Crossing.new
   only site/src/logbook may use site/src/round.Round.new
-  only site/src/game may use site/src/logbook.Logbook.new, site/src/logbook.Logbook.begin
+  only site/src/game may use site/src/logbook.Logbook.new, site/src/logbook.Logbook.begin, site/src/logbook.Logbook.abandon
   only site/src/game, site/src/logbook, site/src/sharing may use site/src/round.Round.seed
 
   // nor play on with a copy of the round, where a listen or a reveal would cost nothing,

@@ -18,6 +18,9 @@ with Speaker = WebAudio {}
 // The page works in any folder of a site.
 const config = site.Config { base: "./" }
 
+// A round that's under way is given up only when the player has said yes.
+claim before game.abandon(_, _, _) { dialog.confirm returned true }
+
 view Page() {
   task follow_link { await sharing.follow_link() }
 

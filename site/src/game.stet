@@ -58,4 +58,11 @@ pub fn begin(sea: Sea, seed: Seed) {
   })
 }
 
+pub fn abandon(sea: Sea, given_up: Seed, seed: Seed) {
+  @saved.change(it => {
+    it.sail_to(sea)
+    it.abandon(given_up, seed)
+  })
+}
+
 pub fn begin_another() { begin(@round.sea(), new_seed()) }

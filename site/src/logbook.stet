@@ -33,12 +33,12 @@ pub type Logbook { pub readonly sea: Sea, voyages: List<Voyage> }
       }
     }
   }
-  // Only `begin` changes the puzzle.
-  claim every method except [begin] {
+  // No move changes the puzzle.
+  claim every method except [begin, abandon] {
     every sea: Sea { @voyage(sea).round.seed() == old @voyage(sea).round.seed() }
   }
-  // A round that the player has put anything into isn't replaced until it has been revealed.
-  claim every method {
+  // A round that the player has put anything into stays until she reveals it or abandons it.
+  claim every method except [abandon] {
     every sea: Sea {
       was = old @voyage(sea)
       if holds_work(was) { @voyage(sea).round.seed() == was.round.seed() }
@@ -56,6 +56,15 @@ pub type Logbook { pub readonly sea: Sea, voyages: List<Voyage> }
 
 pub Voyage is Json
 pub Logbook is Json
+
+// Whether the player has put anything into a round that isn't over: a listen, a guess or a note.
+pub fn Voyage.is_under_way(self) -> Bool {
+  claim result == holds_work(self)
+
+  has_guess = @round.guess[1..].any(placed => placed is not none)
+  has_note = @notes.any((_, note) => not note.is_empty())
+  not @round.is_revealed and (not @round.heard.is_empty() or has_guess or has_note)
+}
 
 spec fn holds_work(voyage: Voyage) -> Bool {
   not voyage.round.is_revealed
@@ -76,19 +85,32 @@ pub fn Logbook.sail_to(edit self, sea: Sea) {
   @sea = sea
 }
 
-// Starts a new round in the sea that's showing, unless that already has this puzzle.
+// Starts a new round in the sea that's showing, unless the one there is under way.
 pub fn Logbook.begin(edit self, seed: Seed) {
-  claim @voyage(@sea).round.seed() == seed
-  claim if old @voyage(@sea).round.seed() == seed {
-    identical(self, old self)
+  claim holds_work(old @voyage(@sea)) or @voyage(@sea).round.seed() == seed
+  claim identical(self, old self) or is_fresh(@voyage(@sea), seed)
+
+  voyage = @voyage(@sea)
+  if not voyage.is_under_way() { @abandon(voyage.round.seed(), seed) }
+}
+
+// Gives up one puzzle for another, in the sea that's showing. The player may have taken a while to
+// agree, so this does nothing if the first has gone.
+pub fn Logbook.abandon(edit self, given_up: Seed, seed: Seed) {
+  claim if old @voyage(@sea).round.seed() == given_up and seed != given_up {
+    is_fresh(@voyage(@sea), seed)
   } else {
-    @voyage(@sea).round.heard.is_empty() and not @voyage(@sea).round.is_revealed
+    identical(self, old self)
   }
 
-  if @voyage(@sea).round.seed() == seed { return }
+  if @voyage(@sea).round.seed() != given_up or seed == given_up { return }
   edit voyage = @voyages[Int(@sea)]
   voyage.round = Round(@sea, seed)
   voyage.notes = Map()
+}
+
+spec fn is_fresh(voyage: Voyage, seed: Seed) -> Bool {
+  voyage.round.seed() == seed and not voyage.round.is_revealed and not holds_work(voyage)
 }
 
 pub fn Logbook.listen(edit self, whale: Whale) -> Song? {

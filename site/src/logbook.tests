@@ -30,6 +30,6 @@ test "the record counts each round once, and only a perfect one as solved" {
 test "a new round begins with no notes" {
   var logbook = Logbook(1)
   logbook.write_note(:elder, "whoop, hum, cry")
-  logbook.begin(2)
+  logbook.abandon(1, 2)
   expect logbook.voyage(:lagoon).notes.size == 0 and logbook.voyage(:lagoon).round.seed() == 2
 }

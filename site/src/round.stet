@@ -72,8 +72,6 @@ pub fn Round.empty_stops(self) -> Int {
   @guess.count(placed => placed is none)
 }
 
-pub fn Round.is_under_way(self) -> Bool { not @heard.is_empty() and not @is_revealed }
-
 pub fn Round.listens_left(self, whale: Whale) -> Int {
   claim result >= 0
   claim result + @heard.count(it => it == whale)
@@ -200,7 +198,7 @@ pub proof fn a_round_hides_its_answer(a: Round, b: Round, whale: Whale) {
   require a.sea() == b.sea() and is_permutation(a.crossing.route, b.crossing.route)
   require a.heard == b.heard and a.guess == b.guess
   claim a.answer() is none and a.score() is none
-  claim a.singers() == b.singers() and a.is_under_way() == b.is_under_way()
+  claim a.singers() == b.singers()
   claim a.stop_of(whale) == b.stop_of(whale) and a.empty_stops() == b.empty_stops()
   claim a.listens_left(whale) == b.listens_left(whale)
   claim a.can_listen(whale) == b.can_listen(whale) and a.can_move(whale) == b.can_move(whale)

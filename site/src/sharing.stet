@@ -32,12 +32,18 @@ pub fn follow_link() {
     return
   }
 
-  round = game.logbook.voyage(sea).round
-  if round.seed() == seed {
-    game.sail_to(sea)
-  } else if not round.is_under_way() or await may_abandon(sea) {
-    game.begin(sea, seed)
+  // Another tab may begin a round while the question is open, and then she's asked about that one.
+  while seed_in_the_way(sea, seed) is some(own) {
+    if not await may_abandon(sea) { return }
+    game.abandon(sea, own, seed)
   }
+
+  game.begin(sea, seed)
+}
+
+fn seed_in_the_way(sea: Sea, linked: Seed) -> Seed? {
+  voyage = game.logbook.voyage(sea)
+  if voyage.is_under_way() and voyage.round.seed() != linked { voyage.round.seed() } else { none }
 }
 
 fn linked_crossing() -> (Sea, Seed)? {
