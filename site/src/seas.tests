@@ -43,6 +43,18 @@ test "leaving a sea in another tab stops its song here" {
   expect not tab.is_visible("Hush") and tab.count(css(".singer")) == 5
 }
 
+test "a tab that hasn't yet heard of another's sea keeps its note to its own" {
+  tab = open_crossing()
+  other = open_crossing(:strait, browser: "other")
+  other.type("Notes on The Elder", "dip, arch, hum")
+  tab.store(:local, "logbook", other.stored(:local, "logbook"), is_heard: false)
+  tab.paste("Notes on The Elder", "fall, trill, growl")
+  sail_to(tab, "Kelp Strait")
+  expect tab.value("Notes on The Elder") == "dip, arch, hum"
+  sail_to(tab, "Lantern Lagoon")
+  expect tab.value("Notes on The Elder") == "fall, trill, growl"
+}
+
 test "a solved crossing is recorded once, and leads on to the next sea" {
   tab = open_crossing()
   expect tab.count(css(".record")) == 0
