@@ -28,21 +28,31 @@ task hush_between_crossings {
   playback.stop()
 }
 
+// Makes a move in the crossing that this tab shows. Another tab may have left that sea, or replaced
+// its puzzle, before this one has heard. Returns none if the puzzle has gone.
+fn make_move<R: Owned>(move: pure fn(edit Logbook) -> R) -> R? {
+  (sea, seed) = (@round.sea(), @round.seed())
+  @saved.change(it => {
+    it.sail_to(sea)
+    if it.voyage(sea).round.seed() == seed { some(move(edit it)) } else { none }
+  })
+}
+
 // A listen is spent only if it can be heard, and never cuts another one short.
 pub action listen(whale: Whale) {
   skip if running
 
   if playback.is_playing or not await playback.wake() { return }
-  phrases = @saved.change(it => it.listen(whale)) else return
+  some(some(phrases)) = make_move(it => it.listen(whale)) else return
   playback.play([excerpt.unseen_song(whale, phrases)])
 }
 
-pub fn place(whale: Whale, stop: Int) { @saved.change(it => it.place(whale, stop)) }
-pub fn take_off_route(whale: Whale) { @saved.change(it => it.take_off_route(whale)) }
-pub fn write_note(whale: Whale, note: Str) { @saved.change(it => it.write_note(whale, note)) }
+pub fn place(whale: Whale, stop: Int) { _ = make_move(it => it.place(whale, stop)) }
+pub fn take_off_route(whale: Whale) { _ = make_move(it => it.take_off_route(whale)) }
+pub fn write_note(whale: Whale, note: Str) { _ = make_move(it => it.write_note(whale, note)) }
 
 pub fn finish() {
-  if not @saved.change(it => it.finish()) { return }
+  if make_move(it => it.finish()) != true { return }
   Window.focus("verdict")
   play_every_change()
 }

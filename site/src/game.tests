@@ -41,7 +41,8 @@ fn open_lagoon(browser: Str) -> BrowserTab {
   tab
 }
 
-test "a move is made in the sea that its tab shows, wherever another tab has gone" (move: Move) {
+test "a move is made in the sea that its tab shows, wherever another tab has gone" {
+  move = Move.all[each(0..Move.all.size)]
   (alone, behind) = (open_lagoon("alone"), open_lagoon("behind"))
   behind.store(:local, "logbook", ready_to_reveal(13, :strait), is_heard: false)
   make(alone, move)
@@ -52,7 +53,8 @@ test "a move is made in the sea that its tab shows, wherever another tab has gon
   expect behind.screen() == alone.screen() and played() == sung + sung
 }
 
-test "a move in a puzzle that another tab has replaced changes nothing" (move: Move) {
+test "a move in a puzzle that another tab has replaced changes nothing" {
+  move = Move.all[each(0..Move.all.size)]
   behind = open_lagoon("behind")
   behind.store(:local, "logbook", ready_to_reveal(69, :lagoon), is_heard: false)
   make(behind, move)
