@@ -73,6 +73,16 @@ async function hush_fades_a_song_out_and_the_next_is_heard(open) {
   }
 }
 
+// The sound's clock stands still while a device starts up or is interrupted, and the page's doesn't.
+async function a_song_that_is_held_up_keeps_its_last_click(open) {
+  const page = await open("/?sea=lagoon&song=13", install_recorder)
+  await page.begin_listen("The Elder")
+  await play_until(page, 4.8)
+  await sleep(6000)
+  await play_until(page, turn)
+  assert.equal(transcribe(await finish_recording(page)), "fall . trill . . growl . .")
+}
+
 const listens = () => document.querySelector(".listens").textContent
 
 async function a_browser_that_makes_no_sound_costs_no_listen(open) {
@@ -106,6 +116,7 @@ async function leaving_while_the_speaker_wakes_costs_no_listen(open) {
 await with_browser(async open => {
   await each_whale_is_heard_to_sing_its_version(open)
   await hush_fades_a_song_out_and_the_next_is_heard(open)
+  await a_song_that_is_held_up_keeps_its_last_click(open)
   await a_browser_that_makes_no_sound_costs_no_listen(open)
   await leaving_while_the_speaker_wakes_costs_no_listen(open)
 })
