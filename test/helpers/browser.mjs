@@ -107,7 +107,7 @@ async function open_page(send, url, prepare) {
 
   const click = label => run(label => document.querySelector(`[aria-label="${label}"]`).click(), label)
   const is_singing = () => document.querySelector(".singing") !== null
-  const is_quiet = () => document.querySelector(".prompt button:not(.primary)") === null
+  const is_quiet = () => !document.querySelector(".prompt").textContent.includes("Hush")
 
   // The page has followed a link once it has cleared the address's query.
   await wait_until(() => document.querySelector(".singer") !== null && location.search === "")
@@ -115,6 +115,7 @@ async function open_page(send, url, prepare) {
     run,
     wait_until,
     click,
+    is_quiet: () => run(is_quiet),
     async begin_listen(name) {
       await click(`Listen to ${name}`)
       await wait_until(is_singing)
