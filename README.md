@@ -43,7 +43,7 @@ the code that passes a press on to the rules.
 | There's no picture of the sound until the reveal. | A round gives out its answer only once it's revealed, which needs a whale at every stop. Until then, its songs and route make no difference to its list of singers, its listens left or the moves that it allows. | That two puzzles with the same whales give the same markup and layout, move by move. |
 | The guess is judged fairly. | No whale is at two stops, and two that meet change places. The score is the number at their true stops. Any full round can be revealed, is counted once, and is solved just when its score is perfect. | The buttons, dragging, and the words of the verdict. |
 | The reveal plays each change on its own. | The tour has every change once, in order. Each is the phrase as its singer learned it and as she left it, in her voice, and differs by that change alone. | That they're played, that the ribbons line up and show what was sung, and what the words say. |
-| The page makes its own sound. | The speaker asks the synthesizer for no other song or voice than it was given. | That the built page's output, echo included, has each whale's whole song, on time and without clipping, and that Hush fades it out. |
+| The page makes its own sound. | The speaker asks the synthesizer for no other song or voice than it was given. | That the built page's output, echo included, has each whale's whole song, on time and without clipping, that nothing is cut short if the sound is held up, and that Hush fades it out. |
 
 A round's seed is enough to make its answer again, and a link has to carry it. So package.stet says
 which modules may read a seed, make a puzzle, play on with a copy of a round or read the saved game,
@@ -61,7 +61,8 @@ and writes down what it hears, so no test involves a real sound device. secrecy.
   two edits. No moan appears in two phrases, and none comes back once it has been altered.
 - Every puzzle has all three kinds of change.
 - A listen is spent when it starts, even if you hush it or leave for another sea. None is spent if
-  the browser refuses to play sound.
+  the browser refuses to play sound. If the device holds a song up, the page waits for it until
+  you press Hush.
 - Each sea keeps its round, notes and record in the browser. A new song is offered after the reveal.
   A friend's link can bring one sooner, and asks before it replaces a round in which you've
   listened, placed a whale or written a note.

@@ -16,6 +16,7 @@ pub FakeSpeaker is Speaker {
   }
 
   fn play(self, _sounds: [Sound], _whale: Whale) {}
+  fn is_sounding(self) -> Bool { false }
   fn hush(self) {}
 }
 

@@ -55,6 +55,10 @@ fn sing(excerpt: Excerpt) {
   }
 
   await sleep(synth.time_to_sing(heard, excerpt.voice) + pause - (Clock.monotonic() - began))
+
+  // The sound falls behind if its device is slow to start or is interrupted, and a song that was
+  // cut short would seem to have dropped a click.
+  while Speaker.is_sounding() { await sleep(100ms) }
   @playhead = none
 }
 

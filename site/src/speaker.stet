@@ -9,6 +9,9 @@ pub port Speaker {
   // A browser allows sound only after a click or a key press, so call this from a handler.
   wake() within 3s -> ready | unavailable
   play(sounds: [Sound], whale: Whale)
+
+  // Whether any of what was last played is still to come.
+  is_sounding() -> Bool
   hush()
 }
 
@@ -16,7 +19,9 @@ pub data WebAudio {}
 
 // Whatever is connected to `water` is heard with its echo.
 data Ocean { context: AudioContext, water: GainNode }
-data Playing { source: AudioBufferSourceNode, volume: GainNode }
+
+// `ends_at` is in seconds, by the context's own clock.
+data Playing { source: AudioBufferSourceNode, volume: GainNode, ends_at: F64 }
 
 var ocean: Ocean? = none
 var playing: Playing? = none
@@ -44,12 +49,16 @@ pub WebAudio is Speaker {
     volume = GainNode(context)
     source.connect(volume).connect(water)
     source.start()
-    speaker.playing = Playing { source, volume }
+    speaker.playing = Playing { source, volume, ends_at: context.current_time + buffer.duration }
+  }
+
+  fn is_sounding(self) -> Bool {
+    speaker.playing is some(song) and song.source.context.current_time < song.ends_at
   }
 
   // A song that was cut off at once would end with a pop, which could be taken for a click.
   fn hush(self) {
-    Playing { source, volume } = speaker.playing.take() else return
+    Playing { source, volume, .. } = speaker.playing.take() else return
     now = source.context.current_time
     volume.gain.set_target_at_time(0, now, 0.03)
     source.stop(now + 0.2)
