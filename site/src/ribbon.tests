@@ -1,0 +1,30 @@
+import json
+import test_tabs { BrowserTab, css }
+import ./helpers { FakeSpeaker, open_crossing, place_all }
+import ./lineage { Lineage }
+import ./song { Change, Edit, Phrase }
+import ./speaker { Speaker }
+
+with test_tabs, Speaker = FakeSpeaker {}
+
+// Reveals a round that was saved by a build whose lagoon had songs of this many phrases. All three
+// changes are to the last one.
+fn reveal_saved_song(phrases: Size) -> BrowserTab {
+  var lineage = Lineage(Moan.all[..phrases].map(moan => Phrase { moan, clicks: 2 }))
+  for change in [Change.drop_click, Change.alter_moan(:growl), Change.repeat_phrase] {
+    expect lineage.pass_on(Edit { phrase: phrases - 1, change })
+  }
+
+  tab = open_crossing()
+  saved = tab.stored(:local, "logbook") else panic("a crossing is opened from a save")
+  todays = json.encode(Crossing(:lagoon, 13).lineage)
+  tab.store(:local, "logbook", saved.replace(todays, json.encode(lineage)))
+  tab.reload()
+  place_all(tab, ["Ember", "Alba", "Coral"])
+  tab.click("Reveal")
+  tab
+}
+
+test "a saved song that's shorter than its sea's songs are now can still be revealed" {
+  expect reveal_saved_song(2).count(css(".version:first-child .moan")) == 2
+}
