@@ -28,3 +28,10 @@ fn reveal_saved_song(phrases: Size) -> BrowserTab {
 test "a saved song that's shorter than its sea's songs are now can still be revealed" {
   expect reveal_saved_song(2).count(css(".version:first-child .moan")) == 2
 }
+
+test "the ribbons draw every phrase and change of a song, however long it is" {
+  phrases = each(1..=6)
+  tab = reveal_saved_song(phrases)
+  expect tab.count(css(".moan")) == 4 * phrases + 1
+  expect tab.count(css(".band.new")) == 3
+}
