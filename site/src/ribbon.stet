@@ -19,7 +19,7 @@ const half_breath = 20.0
 
 pub view Ribbon(crossing: Crossing, stop: Int) {
   <div class="ribbon">
-    for phrase in 0..crossing.sea.phrases {
+    for phrase in 0..crossing.lineage.versions[stop].size {
       <Column crossing={crossing} stop={stop} phrase={phrase}/>
     }
   </div>
