@@ -118,19 +118,33 @@ pub fn Logbook.listen(edit self, whale: Whale) -> Song? {
   spec was = old @voyage(@sea).round
   claim (result is not none) == was.can_listen(whale)
   claim @voyage(@sea).round.heard == if result is none { was.heard } else { was.heard + [whale] }
+  claim result is none or result == was.song_of(whale)
+  claim @voyage(@sea).round.guess == was.guess and keeps_notes(old self, self)
 
   @voyages[Int(@sea)].round.listen(whale)
 }
 
 pub fn Logbook.place(edit self, whale: Whale, stop: Int) {
+  claim identical(@voyage(@sea).round, placed(old @voyage(@sea).round, whale, stop))
+  claim keeps_notes(old self, self)
+
   @voyages[Int(@sea)].round.place(whale, stop)
 }
 
 pub fn Logbook.take_off_route(edit self, whale: Whale) {
+  claim identical(@voyage(@sea).round, taken_off(old @voyage(@sea).round, whale))
+  claim keeps_notes(old self, self)
+
   @voyages[Int(@sea)].round.take_off_route(whale)
 }
 
 pub fn Logbook.write_note(edit self, whale: Whale, note: Str) {
+  spec was = old @voyage(@sea)
+  claim identical(@voyage(@sea).round, was.round)
+  claim every other: Whale {
+    @voyage(@sea).notes.get(other) == if other == whale { some(note) } else { was.notes.get(other) }
+  }
+
   @voyages[Int(@sea)].notes[whale] = note
 }
 
@@ -146,11 +160,27 @@ pub fn Logbook.finish(edit self) -> Bool {
   claim @voyage(@sea).solved
     == was.solved + Int(result and @voyage(@sea).round.score() == some(@sea.stops))
 
-  claim @voyage(@sea).round.guess == was.round.guess
+  claim @voyage(@sea).round.guess == was.round.guess and keeps_notes(old self, self)
 
   edit voyage = @voyages[Int(@sea)]
   if not voyage.round.finish() { return false }
   voyage.finished += 1
   if voyage.round.score() == @sea.stops { voyage.solved += 1 }
   true
+}
+
+spec fn keeps_notes(before: Logbook, after: Logbook) -> Bool {
+  every sea: Sea { identical(after.voyage(sea).notes, before.voyage(sea).notes) }
+}
+
+spec fn placed(before: Round, whale: Whale, stop: Int) -> Round {
+  var round = before
+  round.place(whale, stop)
+  round
+}
+
+spec fn taken_off(before: Round, whale: Whale) -> Round {
+  var round = before
+  round.take_off_route(whale)
+  round
 }

@@ -96,6 +96,9 @@ pub fn Round.can_listen(self, whale: Whale) -> Bool {
     and (whale == :elder or not @heard.is_empty())
 }
 
+// This is for claims alone, so no code can get a song by it.
+pub spec fn Round.song_of(self, whale: Whale) -> Song? { @crossing.song_of(whale) }
+
 // Spends a listen, and returns the whale's own version of the song.
 pub fn Round.listen(edit self, whale: Whale) -> Song? {
   claim result == if (old self).can_listen(whale) { @crossing.song_of(whale) } else { none }
