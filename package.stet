@@ -16,7 +16,8 @@ limits site
 
   // nor read the round in its saved form.
   only site/src/game may use Storage, storage.slot
-  nobody may use json.encode, json.encode_to
+  nobody may use json.encode, json.encode_to, json.encode_deep, json.encode_deep_to, json.encode_raw
+  nobody may use json.any_encode, json.fill, json.fill_raw, json.Writer.put
 
   // There's one way to make a sound, so two songs never overlap.
   only site/src/playback may use site/src/speaker.Speaker
