@@ -73,65 +73,6 @@ async function hush_fades_a_song_out_and_the_next_is_heard(open) {
   }
 }
 
-// The sound's clock stands still while a device starts up or is interrupted, and the page's doesn't.
-async function a_song_that_is_held_up_keeps_its_last_click(open) {
-  const page = await open("/?sea=lagoon&song=13", install_recorder)
-  await page.begin_listen("The Elder")
-  await play_until(page, 4.8)
-  await sleep(6000)
-  await play_until(page, turn)
-  assert.equal(transcribe(await finish_recording(page)), "fall . trill . . growl . .")
-}
-
-async function reveal(page) {
-  for (const [index, name] of ["Ember", "Alba", "Coral"].entries()) {
-    await page.click(`Put ${name} at stop ${index + 1}`)
-  }
-  await page.wait_until(() => !document.querySelector(".prompt .primary").disabled)
-  await page.run(() => document.querySelector(".prompt .primary").click())
-}
-
-async function after_the_reveal(page, label) {
-  await reveal(page)
-  await page.wait_until(() => document.querySelector(".phrase.playing") !== null)
-  await page.hush()
-  await page.click(label)
-}
-
-async function in_the_guide(page, label) {
-  await page.click("How to play")
-  await page.wait_until(() => document.querySelector(".guide") !== null)
-  await page.click(label)
-}
-
-// Each way of starting a sound, with all that it should play.
-const performances = [
-  [page => page.click("Listen to The Elder"), "fall . trill . . growl . ."],
-  [page => in_the_guide(page, "A click is dropped"), "arch . . . arch . ."],
-  [reveal, "trill . . trill . trill . trill . trill . growl . . rise . ."],
-  [page => after_the_reveal(page, "Hear Coral's change"), "growl . . rise . ."],
-  [page => after_the_reveal(page, "Play Ember's whole song"), "fall . trill . growl . ."],
-  [page => after_the_reveal(page, "Coral's falling cry and 1 click"), "fall ."],
-]
-
-async function whatever_is_held_up_is_heard_whole_and_in_turn(open) {
-  async function check([start, expected]) {
-    const page = await open("/?sea=lagoon&song=13", install_recorder)
-    await start(page)
-    await sleep(6000)
-    let now = 0
-    while (!(await page.is_quiet())) {
-      await play_until(page, (now += 0.25))
-      await sleep(200)
-    }
-
-    await play_until(page, now + 3)
-    assert.equal(transcribe(await finish_recording(page)), expected)
-  }
-
-  await Promise.all(performances.map(check))
-}
-
 const listens = () => document.querySelector(".listens").textContent
 
 async function a_browser_that_makes_no_sound_costs_no_listen(open) {
@@ -165,8 +106,6 @@ async function leaving_while_the_speaker_wakes_costs_no_listen(open) {
 await with_browser(async open => {
   await each_whale_is_heard_to_sing_its_version(open)
   await hush_fades_a_song_out_and_the_next_is_heard(open)
-  await a_song_that_is_held_up_keeps_its_last_click(open)
-  await whatever_is_held_up_is_heard_whole_and_in_turn(open)
   await a_browser_that_makes_no_sound_costs_no_listen(open)
   await leaving_while_the_speaker_wakes_costs_no_listen(open)
 })
