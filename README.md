@@ -27,6 +27,20 @@ has been measured, but not yet judged by a person's ear.
     stet prove
     stet release         # writes the site to site/dist
 
+## Open questions for the owner
+
+- **Should a puzzle be remembered once it has been replaced?** Each sea knows only its current one.
+  So an old link starts its puzzle afresh, with all its listens, and solving it counts again.
+  Keeping the seeds that were played would stop that, and would also stop a replay for practice.
+- **Should the notes be shown at the reveal?** They leave the screen with the cards, and the next
+  song erases them. They could stand beside each whale's ribbon.
+- **Should a listen be refused if it can't be saved?** It's played, with a notice, so a reload
+  brings it back. Refusing it would shut out anyone whose storage is full or blocked.
+- **Should the player be told of a save that can't be read?** She gets a new game in all four seas
+  without a word, and the old text is kept under `logbook.unread`.
+- **Should a screen reader announce who is singing?** The prompt changes as a song begins, so speech
+  may cover the first moan of a listen. Nobody has tried it.
+
 ## The rules that it keeps
 
 The proofs are about values: songs as lists of phrases, rounds, the logbook, and what's chosen to be
@@ -39,19 +53,21 @@ the code that passes a press on to the rules.
 | No later edit undoes or hides an earlier one. | Whatever a singer changed stays as she left it, so a song's changes from the original add up to its stop. An edit is accepted just when the rules allow it. | |
 | The true order is the only one that fits. | No other order has each version one edit from the last, even if an edit may run backward. | Each new puzzle is also solved from its bare sounds as it's made, and is refused unless it has that one solution. It's proved that no seed skips that check. The solver is tested, and so is that making a puzzle always succeeds. |
 | A voice gives no hint of its place. | The list of singers is the same, whatever route they're in. | Each voice is at each stop about equally often, whatever the voices before it, the song's first moan, the kind of change that it makes, or who is first in another sea. |
-| Replays are limited, and the original comes first. | No round has more listens than its sea allows, or begins with another whale. After the Elder, no listen that's left is refused until the reveal. A round gives that whale's own version, and the logbook counts it. Listens come back only with another puzzle. | That the page plays only what a listen gave, and that a reload or other tabs bring no more. |
+| Replays are limited, and the original comes first. | No round has more listens than its sea allows, or begins with another whale. After the Elder, no listen that's left is refused until the reveal. The logbook gives that whale's own version, and counts it. Listens come back only with another puzzle. | That the page plays only what a listen gave, and that a reload or other tabs bring no more. |
 | There's no picture of the sound until the reveal. | A round gives out its answer only once it's revealed, which needs a whale at every stop. Until then, its songs and route make no difference to its list of singers, its listens left or the moves that it allows. | That two puzzles with the same whales give the same markup and layout, move by move. |
 | The guess is judged fairly. | No whale is at two stops, and two that meet change places. The score is the number at their true stops. Any full round can be revealed, is counted once, and is solved just when its score is perfect. | The buttons, dragging, and the words of the verdict. |
+| The player's work is kept. | A round with a listen, a placed whale or a note isn't replaced until it's revealed or given up. The page gives one up only after a yes, and the logbook only if it's the puzzle that was named. No move erases a note, except by writing over it. | That the yes was for that puzzle, and that a move goes to the puzzle that its tab shows, whatever another tab has done. |
 | The reveal plays each change on its own. | The tour has every change once, in order. Each is the phrase as its singer learned it and as she left it, in her voice, and differs by that change alone. | That they're played, that the ribbons line up and show what was sung, and what the words say. |
 | The page makes its own sound. | The speaker asks the synthesizer for no other song or voice than it was given. | That the built page's output, echo included, has each whale's whole song, on time and without clipping, that nothing is cut short if the sound is held up, and that Hush fades it out. |
 
 A round's seed is enough to make its answer again, and a link has to carry it. So package.stet says
 which modules may read a seed, make a puzzle, play on with a copy of a round or read the saved game,
-and `stet check` refuses a view that tries. The modules that it lists are trusted, and it doesn't name
-every way to write JSON. Beyond it, there are only the tests above.
+and `stet check` refuses a view that tries. The modules that it lists are trusted, and it names json's
+encoders one by one, so it would miss a new one. Beyond it, there are only the tests above.
 
-The scripts in test/ open the built site in Chromium. sound.mjs renders the page's Web Audio offline
-and writes down what it hears, so no test involves a real sound device. secrecy.mjs compares markup.
+The scripts in test/ open the built site in Chromium. sound.mjs and held_up.mjs render the page's Web
+Audio offline and write down what they hear, so no test involves a real sound device. secrecy.mjs
+compares markup.
 
 ## What it does where the brief is silent
 
@@ -66,8 +82,8 @@ and writes down what it hears, so no test involves a real sound device. secrecy.
 - Each sea keeps its round, notes and record in the browser. A new song is offered after the reveal.
   A friend's link can bring one sooner, and asks before it replaces a round in which you've
   listened, placed a whale or written a note.
-- The answer is in the browser's storage, so the limits bind only a player who wants them to. If
-  that storage is full, a reload forgets the listens that couldn't be saved.
+- The answer is in the browser's storage, so the limits bind only a player who wants them to. That
+  storage has no lock, so if two tabs save within a few milliseconds, one move may be lost.
 
 ## The code
 

@@ -24,7 +24,7 @@ pub type Logbook { pub readonly sea: Sea, voyages: List<Voyage> }
   claim every method {
     every sea: Sea { sea == old @sea or identical(@voyage(sea), old @voyage(sea)) }
   }
-  // For as long as a sea has the same puzzle, no listen comes back and its answer stays out.
+  // For as long as a sea has the same puzzle, no listen comes back and no reveal is undone.
   claim every method {
     every sea: Sea {
       (round, was) = (@voyage(sea).round, old @voyage(sea).round)
