@@ -27,19 +27,24 @@ has been measured, but not yet judged by a person's ear.
     stet prove
     stet release         # writes the site to site/dist
 
-## Open questions for the owner
+## What the owner has decided
 
-- **Should a puzzle be remembered once it has been replaced?** Each sea knows only its current one.
-  So an old link starts its puzzle afresh, with all its listens, and solving it counts again.
-  Keeping the seeds that were played would stop that, and would also stop a replay for practice.
-- **Should the notes be shown at the reveal?** They leave the screen with the cards, and the next
-  song erases them. They could stand beside each whale's ribbon.
-- **Should a listen be refused if it can't be saved?** It's played, with a notice, so a reload
-  brings it back. Refusing it would shut out anyone whose storage is full or blocked.
-- **Should the player be told of a save that can't be read?** She gets a new game in all four seas
-  without a word, and the old text is kept under `logbook.unread`.
-- **Should a screen reader announce who is singing?** The prompt changes as a song begins, so speech
-  may cover the first moan of a listen. Nobody has tried it.
+- **A song that has been played before is practice.** Each sea remembers, with no limit, every puzzle
+  that was revealed there, or given up after a listen, and no others. One that comes back, however it
+  comes, starts afresh and plays by the usual rules, but changes neither number in the record. The page
+  says so from its start through its reveal. A link to the puzzle that a sea is on changes nothing in
+  it. A game that was saved before this rule remembers only from its current puzzles on.
+- **The reveal shows each whale's note** in its row, whole and as plain text, unless it's only white
+  space. It can't be edited there. The next song starts with no notes, and a link carries none.
+- **A save that can't be read gives way to a new game,** in all four seas, with a message that stays
+  until it's dismissed. After a move, a reload doesn't bring the message back, and the old text is kept
+  under `logbook.unread`.
+- **A screen reader is given nothing new to announce during a listen,** from the press until the song
+  ends or is hushed, except a warning that something failed. The words stay on the screen. No real
+  screen reader has been tried.
+- **Two limits are accepted.** A listen that can't be saved is still played, with a notice, so a reload
+  brings it back. And the browser's storage has no lock, so if two tabs save within a few milliseconds,
+  one move may be lost.
 
 ## The rules that it keeps
 
@@ -82,8 +87,7 @@ compares markup.
 - Each sea keeps its round, notes and record in the browser. A new song is offered after the reveal.
   A friend's link can bring one sooner, and asks before it replaces a round in which you've
   listened, placed a whale or written a note.
-- The answer is in the browser's storage, so the limits bind only a player who wants them to. That
-  storage has no lock, so if two tabs save within a few milliseconds, one move may be lost.
+- The answer is in the browser's storage, so the limits bind only a player who wants them to.
 
 ## The code
 
