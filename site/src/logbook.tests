@@ -33,3 +33,77 @@ test "a new round begins with no notes" {
   logbook.abandon(1, 2)
   expect logbook.voyage(:lagoon).notes.size == 0 and logbook.voyage(:lagoon).round.seed() == 2
 }
+
+// There are few songs and seas, so that the steps often come back to a puzzle.
+type FewSeeds = u32 where it < 3
+
+type Step =
+  | change_sea
+  | begin(FewSeeds)
+  | give_up_for(FewSeeds)
+  | hear_the_elder
+  | hear_everyone
+  | write_note
+  | reveal_guess(is_right: Bool)
+  | reload
+
+// All that the player has ever done with one puzzle. `verdicts` has one for each reveal.
+data History { heard: List<Whale> = [], verdicts: List<Bool> = [], is_spoiled: Bool = false }
+
+// Returns whether the step revealed a right guess or a wrong one, and adds its listens to `heard`.
+fn take_step(edit logbook: Logbook, step: Step, edit heard: List<Whale>) -> Bool? {
+  (sea, seed) = (logbook.sea, logbook.voyage(logbook.sea).round.seed())
+  route = Crossing(sea, seed).route
+  match step {
+    :change_sea => logbook.sail_to(if sea == :ice { :lagoon } else { :ice })
+    :begin(next) => logbook.begin(next)
+    :give_up_for(next) => logbook.abandon(seed, next)
+    :hear_the_elder => if logbook.listen(:elder) is not none { heard.push(:elder) }
+    :hear_everyone => for whale in route {
+      if logbook.listen(whale) is not none { heard.push(whale) }
+    }
+    :write_note => logbook.write_note(:elder, "fall 1")
+    :reveal_guess(is_right) => {
+      place_all(edit logbook, if is_right { route[1..].list() } else { route[1..].reversed() })
+      if logbook.finish() { return is_right }
+    }
+    :reload => logbook = json.try_decode<Logbook>(json.encode(logbook)) else panic("it reads back")
+  }
+
+  none
+}
+
+test "a record has each puzzle's first reveal, unless it was heard and given up" (
+  steps: List<Step>,
+) {
+  var logbook = Logbook(0), histories = Map<(Sea, Seed), History>()
+  for step in steps {
+    (sea, seed) = (logbook.sea, logbook.voyage(logbook.sea).round.seed())
+    edit history = histories.get_or_insert((sea, seed), History {})
+    if take_step(edit logbook, step, edit history.heard) is some(verdict) {
+      counts = history.verdicts.is_empty() and not history.is_spoiled
+      history.verdicts.push(verdict)
+
+      // However often it was begun, a puzzle that counts has had just one set of listens.
+      for whale in Whale.all {
+        allowed = if whale == :elder { sea.elder_listens } else { sea.listens }
+        expect not counts or history.heard.count(it => it == whale) <= allowed
+      }
+    }
+
+    is_given_up = logbook.voyage(sea).round.seed() != seed and history.verdicts.is_empty()
+    if is_given_up and not history.heard.is_empty() { history.is_spoiled = true }
+
+    for each_sea in Sea.all {
+      var counted = List<Bool>()
+      for puzzle, past in histories {
+        if puzzle.0 == each_sea and not past.is_spoiled and past.verdicts.first() is some(first) {
+          counted.push(first)
+        }
+      }
+
+      voyage = logbook.voyage(each_sea)
+      expect (voyage.solved, voyage.finished) == (counted.count(it => it), counted.size)
+    }
+  }
+}
