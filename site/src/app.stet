@@ -35,6 +35,9 @@ view Page() {
       <Help/>
     </header>
     <Seas>
+      if game.voyage.is_practice() {
+        <p class="practice">"Practice: you've played this song before, so it won't count."</p>
+      }
       <Chart/>
       if game.answer is some(answer) { <Reveal answer={answer}/> } else { <Singers/> }
       <Prompt/>

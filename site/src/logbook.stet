@@ -6,13 +6,16 @@ import ./sea { Sea }
 import ./song { Song }
 import ./whale { Whale }
 
-// `finished` counts the rounds that were revealed, and `solved` those with every whale in its
-// place.
-pub data Voyage {
-  round: Round,
-  notes: Map<Whale, Text> = Map(),
-  finished: Int = 0,
-  solved: Int = 0,
+// `finished` counts the rounds that were revealed, apart from practice, and `solved` those of them
+// with every whale in its place.
+pub type Voyage {
+  pub round: Round,
+  pub notes: Map<Whale, Text> = Map(),
+  pub finished: Int = 0,
+  pub solved: Int = 0,
+  // The puzzles that were heard or revealed here. Each is added only as it's replaced, so that a
+  // round is practice from start to end or not at all.
+  played: Set<Seed> = Set(),
 }
 
 // Each sea keeps its own round, so leaving one and coming back doesn't bring more listens.
@@ -56,6 +59,8 @@ pub type Logbook { pub readonly sea: Sea, voyages: List<Voyage> }
 
 pub Voyage is Json
 pub Logbook is Json
+
+pub fn Voyage.is_practice(self) -> Bool { @played.has(@round.seed()) }
 
 // Whether the player has put anything into a round that isn't over: a listen, a guess or a note.
 pub fn Voyage.is_under_way(self) -> Bool {
@@ -105,6 +110,7 @@ pub fn Logbook.abandon(edit self, given_up: Seed, seed: Seed) {
 
   if @voyage(@sea).round.seed() != given_up or seed == given_up { return }
   edit voyage = @voyages[Int(@sea)]
+  if voyage.round.is_revealed or not voyage.round.heard.is_empty() { voyage.played.add(given_up) }
   voyage.round = Round(@sea, seed)
   voyage.notes = Map()
 }
@@ -148,22 +154,25 @@ pub fn Logbook.write_note(edit self, whale: Whale, note: Str) {
   @voyages[Int(@sea)].notes[whale] = note
 }
 
-// Reveals the round and adds it to the record. Returns false if it wasn't ready, or was over.
+// Reveals the round, and adds it to the record unless it's practice. Returns false if it wasn't
+// ready, or was over.
 pub fn Logbook.finish(edit self) -> Bool {
-  // A round is counted when it's revealed, and never again.
-  claim result == (@voyage(@sea).round.is_revealed and not old @voyage(@sea).round.is_revealed)
-  claim @voyage(@sea).finished == old @voyage(@sea).finished + Int(result)
+  // A round that isn't practice is counted when it's revealed, and never again.
+  spec was = old @voyage(@sea)
+  claim result == (@voyage(@sea).round.is_revealed and not was.round.is_revealed)
+  claim @voyage(@sea).finished == was.finished + Int(result and not was.is_practice())
 
   // Any round with a whale at every stop can be revealed, and only a perfect one counts as solved.
-  spec was = old @voyage(@sea)
   claim result == (not was.round.is_revealed and not was.round.guess.has(none))
   claim @voyage(@sea).solved
-    == was.solved + Int(result and @voyage(@sea).round.score() == some(@sea.stops))
+    == was.solved
+      + Int(result and not was.is_practice() and @voyage(@sea).round.score() == some(@sea.stops))
 
   claim @voyage(@sea).round.guess == was.round.guess and keeps_notes(old self, self)
 
   edit voyage = @voyages[Int(@sea)]
   if not voyage.round.finish() { return false }
+  if voyage.is_practice() { return true }
   voyage.finished += 1
   if voyage.round.score() == @sea.stops { voyage.solved += 1 }
   true

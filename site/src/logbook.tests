@@ -107,3 +107,15 @@ test "a record has each puzzle's first reveal, unless it was heard and given up"
     }
   }
 }
+
+test "a sea still remembers its first puzzle after a thousand others" {
+  var logbook = Logbook(0)
+  for seed in 1..=1000 {
+    _ = logbook.listen(:elder)
+    logbook.abandon(u32(seed - 1), u32(seed))
+    expect not logbook.voyage(:lagoon).is_practice()
+  }
+
+  logbook.begin(0)
+  expect logbook.voyage(:lagoon).is_practice()
+}

@@ -1,6 +1,6 @@
 // A song that has been played before is practice.
-import test_tabs { BrowserTab, css, open_tab }
-import ./helpers { FakeSpeaker, listen, place_all }
+import test_tabs { BrowserTab, css, open_blank_tab, open_tab }
+import ./helpers { FakeSpeaker, listen, on_chart, place_all }
 import ./speaker { Speaker }
 
 with test_tabs, Speaker = FakeSpeaker {}
@@ -30,12 +30,10 @@ test "a song that has been revealed doesn't count again" {
   tab.click("New song")
   tab.reload()
   tab.visit(song_13)
-  expect tab.texts(css(".listens")) == all_listens
-  was_practice = is_practice(tab)
+  expect tab.texts(css(".listens")) == all_listens and is_practice(tab)
   guess(tab, route_13)
   expect tab.texts(css("#verdict")) == ["You followed the song all the way"]
-  expect records(tab) == ["0 of 1 solved"]
-  expect was_practice and is_practice(tab)
+  expect records(tab) == ["0 of 1 solved"] and is_practice(tab)
 
   tab.visit(song_1)
   expect not is_practice(tab)
@@ -49,11 +47,9 @@ test "a song that was given up after a listen gets its listens back, but doesn't
   tab.visit(song_1)
   tab.click("Open it")
   tab.visit(song_13)
-  expect tab.texts(css(".listens")) == all_listens
-  was_practice = is_practice(tab)
+  expect tab.texts(css(".listens")) == all_listens and is_practice(tab)
   guess(tab, route_13)
   expect records(tab).is_empty()
-  expect was_practice
 
   tab.visit(song_1)
   guess(tab, route_1)
@@ -74,4 +70,68 @@ test "a song that was given up unheard still counts, and so does its number in a
   tab.click("New song")
   tab.visit("/?sea=strait&song=13")
   expect tab.count(css(".singer")) == 5 and not is_practice(tab)
+}
+
+test "a practice round starts afresh, and its own link then changes nothing" {
+  tab = open_tab(song_13)
+  listen(tab, "The Elder")
+  tab.type("Notes on Ember", "first?")
+  guess(tab, route_13)
+  saved = tab.stored(:local, "logbook")
+  tab.visit(song_13)
+  expect tab.stored(:local, "logbook") == saved and not is_practice(tab)
+
+  tab.click("New song")
+  tab.visit(song_13)
+  expect on_chart(tab) == ["The Elder at Cradle Bay"] and tab.value("Notes on Ember") == ""
+  listen(tab, "The Elder")
+  tab.visit(song_13)
+  expect tab.texts(css(".listens"))[0] == "5 left" and is_practice(tab)
+}
+
+test "a tab that hasn't yet heard that its song was revealed can't count it again" {
+  (behind, other) = (open_tab(song_13), open_tab(song_13, browser: "other"))
+  place_all(behind, route_13)
+  guess(other, route_13)
+  other.click("New song")
+  other.visit(song_13)
+  place_all(other, route_13)
+  behind.store(:local, "logbook", other.stored(:local, "logbook"), is_heard: false)
+  behind.click("Reveal")
+  expect records(behind) == ["1 of 1 solved"] and is_practice(behind)
+}
+
+// The page wrote this before it had practice. Every sea is on song 13, which is solved in the
+// lagoon, has had a listen and a note in the strait, and has only a note in the deep.
+const old_save: [u8] = embed "golden/save_before_practice.json"
+
+fn open_old_save() -> BrowserTab {
+  tab = open_blank_tab()
+  tab.store(:local, "logbook", old_save.utf8())
+  tab.visit("/")
+  tab
+}
+
+test "a game from before practice opens on its reveal, and remembers that song" {
+  tab = open_old_save()
+  expect tab.texts(css("#verdict")) == ["You followed the song all the way"]
+  expect records(tab) == ["1 of 1 solved"] and not is_practice(tab)
+  tab.click("New song")
+  tab.visit(song_13)
+  expect is_practice(tab)
+  guess(tab, route_13)
+  expect records(tab) == ["1 of 1 solved"]
+}
+
+test "a game from before practice keeps its rounds, and remembers one that was heard" {
+  (sea, note, listens, is_remembered) =
+    each(("strait", "dip, arch, hum", "4 left", true), ("deep", "not heard yet", "5 left", false))
+  tab = open_old_save()
+  tab.visit("/?sea={sea}&song=13")
+  expect tab.value("Notes on The Elder") == note and tab.texts(css(".listens"))[0] == listens
+  expect not is_practice(tab)
+  tab.visit("/?sea={sea}&song=1")
+  tab.click("Open it")
+  tab.visit("/?sea={sea}&song=13")
+  expect is_practice(tab) == is_remembered
 }
