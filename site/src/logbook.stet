@@ -56,11 +56,57 @@ pub type Logbook { pub readonly sea: Sea, voyages: List<Voyage> }
         and voyage.solved == was.solved
     }
   }
+  // A sea remembers just the puzzles that were replaced after a listen or a reveal, for ever.
+  claim every method {
+    every sea: Sea {
+      (voyage, was) = (@voyage(sea), old @voyage(sea))
+      is_replaced = voyage.round.seed() != was.round.seed()
+      is_played = was.round.is_revealed or was.round.heard.size > 0
+      every seed: Seed {
+        voyage.played.has(seed)
+          == (was.played.has(seed) or (seed == was.round.seed() and is_replaced and is_played))
+      }
+    }
+  }
+  // No puzzle adds to a record twice. One that changes it could count before, and can't after,
+  claim every method {
+    every sea: Sea {
+      (voyage, was) = (@voyage(sea), old @voyage(sea))
+      if voyage.finished != was.finished or voyage.solved != was.solved {
+        can_count(was, was.round.seed()) and not can_count(voyage, was.round.seed())
+      }
+    }
+  }
+  // and one that can't count never can again. One that can has had no listen given back, however
+  // often it was given up and begun.
+  claim every method {
+    every sea: Sea {
+      (voyage, was) = (@voyage(sea), old @voyage(sea))
+      every seed: Seed {
+        if can_count(voyage, seed) {
+          can_count(was, seed) and heard_in(voyage, seed).starts_with(heard_in(was, seed))
+        }
+      }
+    }
+  }
+
+spec fn can_count(voyage: Voyage, seed: Seed) -> Bool {
+  not voyage.played.has(seed) and not (voyage.round.seed() == seed and voyage.round.is_revealed)
+}
+
+// The listens that are held against a puzzle, whether or not the sea is on it.
+spec fn heard_in(voyage: Voyage, seed: Seed) -> [Whale] {
+  if voyage.round.seed() == seed { voyage.round.heard } else { [] }
+}
 
 pub Voyage is Json
 pub Logbook is Json
 
-pub fn Voyage.is_practice(self) -> Bool { @played.has(@round.seed()) }
+pub fn Voyage.is_practice(self) -> Bool {
+  claim @round.is_revealed or result == not can_count(self, @round.seed())
+
+  @played.has(@round.seed())
+}
 
 // Whether the player has put anything into a round that isn't over: a listen, a guess or a note.
 pub fn Voyage.is_under_way(self) -> Bool {
@@ -79,6 +125,10 @@ spec fn holds_work(voyage: Voyage) -> Bool {
 }
 
 pub fn Logbook.new(seed: Seed) -> Logbook {
+  claim every sea: Sea {
+    result.voyage(sea).played.size == 0 and result.voyage(sea).finished == 0
+  }
+
   Logbook { sea: :lagoon, voyages: Sea.all.map(sea => Voyage { round: Round(sea, seed) }) }
 }
 
