@@ -45,14 +45,7 @@ h1, h2, h3 { font-family: var(--font-heading); font-weight: 500; }
 h1 { margin: 0; color: #f3efe2; font-size: clamp(1.5rem, 4vw, 2.25rem); line-height: 1.1; }
 hgroup p { margin: 0.25rem 0 0; color: #a9c3d6; font-size: clamp(0.8125rem, 3vw, 0.9375rem); }
 
-.practice {
-  margin: 0;
-  padding: 0.5rem 1rem;
-  border: 1px solid var(--line);
-  border-radius: 0.875rem;
-  background: var(--panel);
-  color: #f3efe2;
-}
+.practice { margin: 0; color: #f3efe2; font-weight: 500; line-height: 1.25; text-align: center; }
 
 /* Toasts stay clear of the prompt. */
 .toasts { --toasts-inset: auto 1rem 5rem auto; }
