@@ -194,13 +194,16 @@ pub fn Logbook.take_off_route(edit self, whale: Whale) {
   @voyages[Int(@sea)].round.take_off_route(whale)
 }
 
+// A note can't be changed after the reveal, even from a tab that still shows the cards.
 pub fn Logbook.write_note(edit self, whale: Whale, note: Str) {
   spec was = old @voyage(@sea)
   claim identical(@voyage(@sea).round, was.round)
   claim every other: Whale {
-    @voyage(@sea).notes.get(other) == if other == whale { some(note) } else { was.notes.get(other) }
+    is_written = other == whale and not was.round.is_revealed
+    @voyage(@sea).notes.get(other) == if is_written { some(note) } else { was.notes.get(other) }
   }
 
+  if @voyage(@sea).round.is_revealed { return }
   @voyages[Int(@sea)].notes[whale] = note
 }
 

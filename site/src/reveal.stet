@@ -79,7 +79,19 @@ view Version(answer: Crossing, stop: Int, whale: Whale) {
         </button>
       }
     </div>
+    <Note whale={whale}/>
   </li>
+}
+
+view Note(whale: Whale) {
+  note = game.voyage.notes.get(whale) else return
+
+  if note.is_blank() { return }
+
+  <div class="note">
+    <h4>"Your note"</h4>
+    <p>{note}</p>
+  </div>
 }
 
 view Guess(whale: Whale, stop: Int) {

@@ -1,4 +1,4 @@
-.ribbon { display: flex; min-height: 4.25rem; }
+.ribbon { display: flex; min-height: 4.25rem; scroll-margin-top: 0.5rem; }
 .phrase { position: relative; flex-basis: 0; min-width: 0; height: auto; padding: 0; border-radius: 0.5rem; cursor: pointer; }
 .phrase:hover { background: rgb(255 255 255 / 0.05); }
 .phrase.playing { background: rgb(255 255 255 / 0.08); box-shadow: inset 0 0 0 1px rgb(255 255 255 / 0.45); }

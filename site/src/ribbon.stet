@@ -18,7 +18,14 @@ const height = 70.0
 const half_breath = 20.0
 
 pub view Ribbon(crossing: Crossing, stop: Int) {
-  <div class="ribbon">
+  // A tall note can put the ribbon that's lit a long way from the singer's row.
+  task stay_in_view {
+    run while playback.playhead?.cell.stop == stop
+
+    Window.scroll_into_view("ribbon-{stop}")
+  }
+
+  <div id="ribbon-{stop}" class="ribbon">
     for phrase in 0..crossing.lineage.versions[stop].size {
       <Column crossing={crossing} stop={stop} phrase={phrase}/>
     }

@@ -1,0 +1,104 @@
+// The player's notes, as the reveal shows them.
+import test_tabs { BrowserTab, becomes_true, css, open_tab }
+import ./helpers { FakeSpeaker, open_crossing, place_all }
+import ./speaker { Speaker }
+
+with test_tabs, Speaker = FakeSpeaker {}
+
+fn solve(tab: BrowserTab) {
+  place_all(tab, ["Ember", "Alba", "Coral"])
+  tab.click("Reveal")
+}
+
+// The words of the note in each of the lagoon's rows, with its heading.
+fn notes(tab: BrowserTab) -> List<Text> {
+  [1, 2, 3, 4].map(row => tab.texts(css(".version:nth-child({row}) .note > *")).join(": "))
+}
+
+test "each note is in its whale's row, as it was written, until the next song" {
+  tab = open_crossing()
+  tab.paste("Notes on The Elder", "fall 1\ntrill 2")
+  tab.type("Notes on Alba", "<b>twice</b>")
+  tab.type("Notes on Coral", "   ")
+  solve(tab)
+  for _ in 0..2 {
+    expect notes(tab) == ["Your note: fall 1 trill 2", "", "Your note: <b>twice</b>", ""]
+    expect tab.count(css("h4", text: "Your note")) == 2
+    expect tab.count(css("textarea, input, [contenteditable]")) == 0
+    [two_lines, one_line] = tab.bounding_boxes(css(".note p")) else panic("two notes")
+    expect two_lines.height.is_near(2.0 * one_line.height, 1.0)
+    tab.reload()
+  }
+
+  tab.click("New song")
+  expect tab.texts(css(".singer h2")).map(name => tab.value("Notes on {name}")) == ["", "", "", ""]
+}
+
+test "a note that's only white space shows nothing" {
+  tab = open_crossing()
+  tab.type("Notes on Ember", "0")
+  tab.paste("Notes on Alba", each("\n\n", " \t ", "\u{a0}\u{3000}"))
+  solve(tab)
+  expect notes(tab) == ["", "Your note: 0", "", ""]
+}
+
+test "a friend's link carries no notes" {
+  tab = open_crossing()
+  tab.type("Notes on Alba", "twice")
+  solve(tab)
+  tab.click("Challenge a friend")
+  expect (tab.copied() else "").cut('?').1 == "sea=lagoon&song=13"
+}
+
+test "a tab that hasn't yet heard of the reveal can't change a note" {
+  (behind, other) = (open_crossing(), open_crossing(browser: "other"))
+  other.type("Notes on Alba", "twice")
+  solve(other)
+  behind.store(:local, "logbook", other.stored(:local, "logbook"), is_heard: false)
+  behind.paste("Notes on Alba", "once")
+  expect notes(behind) == ["", "", "Your note: twice", ""]
+}
+
+fn revealed_in_the_ice(note: Str, width: Int) -> BrowserTab {
+  tab = open_tab("/?sea=ice&song=77")
+  tab.resize(width, 800)
+  for name in tab.texts(css(".singer h2")) { tab.paste("Notes on {name}", note) }
+  place_all(tab, ["Gale", "Alba", "Fathom", "Ember", "Brine", "Coral"])
+  tab.click("Reveal")
+  tab
+}
+
+test "the longest notes are shown whole, and the ribbons still line up" {
+  set_time_limit(120s)
+  note = "W".repeat(200)
+  tab = revealed_in_the_ice(note, each(360, 1280))
+  expect tab.texts(css(".note p")) == List<Text>.filled(7, note)
+  expect not tab.overflows_horizontally(css("html, .reveal, .version, .note, .note p"))
+
+  rows = tab.bounding_boxes(css(".version"))
+  ribbons = tab.bounding_boxes(css(".ribbon"))
+  for stop, words in tab.bounding_boxes(css(".note p")) {
+    (row, ribbon) = (rows[stop], ribbons[stop])
+    expect words.y >= ribbon.y + ribbon.height and words.y + words.height <= row.y + row.height
+    expect ribbon.height.is_near(ribbons[0].height, 1.0)
+  }
+
+  for phrase in 1..=4 {
+    moans = tab.bounding_boxes(css(".phrase:nth-child({phrase}) .mark:first-of-type .moan"))
+    expect moans.size == 7 and moans.all(box => box.x.is_near(moans[0].x, 2.0))
+  }
+}
+
+test "the tour keeps the phrase that's playing in sight, however tall the notes are" {
+  set_time_limit(120s)
+  tab = revealed_in_the_ice("click\n".repeat(each(3, 33)), each(360, 1280))
+  for (stop, caption) in [(1, "Before"), (2, "After"), (2, "Before"), (3, "After")] {
+    playing = css(".version:nth-child({stop}) .playing")
+    expect becomes_true(
+      10s,
+      () => tab.count(playing) == 1 and tab.has_text(css(".prompt"), caption),
+    )
+    phrase = tab.bounding_box(playing)
+    expect phrase.y >= 0.0 and phrase.y + phrase.height <= tab.bounding_box(css(".prompt")).y
+  }
+}
