@@ -42,3 +42,52 @@ test "a first visit, and a save that can be read, bring no message" {
   tab.reload()
   expect messages(tab) == 0
 }
+
+// The last three are in a tab that hasn't heard of the damage, and finds it only as it saves.
+type Meeting = reload | link | other_tab | move | change_of_sea | new_song
+
+fn meet_damage(tab: BrowserTab, damaged: Str, meeting: Meeting) {
+  if meeting == :move { tab.click("New song") }
+  tab.store(:local, "logbook", damaged, is_heard: meeting == :other_tab)
+  match meeting {
+    :reload => tab.reload()
+    :link => tab.visit("/?sea=lagoon&song=1")
+    :other_tab => wait(100ms)
+    :move => tab.paste("Notes on The Elder", "fall 1")
+    :change_of_sea => tab.click(css(".title", text: "Kelp Strait"))
+    :new_song => tab.click("New song")
+  }
+}
+
+test "however a save is damaged and found, the player is told once that her record has gone" {
+  set_time_limit(120s)
+  (tab, saved) = solved()
+  damaged: Text =
+    each("", "null", saved[..saved.size - 1], saved.replace(`"solved":1`, `"solved":2`))
+  meet_damage(tab, damaged, Meeting.all[each(0..Meeting.all.size)])
+  expect tab.count(css(".record")) == 0 and messages(tab) == 1
+
+  listen(tab, "The Elder")
+  wait(1m)
+  expect messages(tab) == 1 and tab.stored(:local, "logbook.unread") == damaged
+  tab.reload()
+  expect messages(tab) == 0
+}
+
+test "the message stays dismissed while the new game can't be saved" {
+  (tab, _) = solved()
+  meet_damage(tab, "cut", :reload)
+  tab.set_storage_full(true)
+  tab.click("Dismiss")
+  for _ in 0..2 { listen(tab, "The Elder") }
+  expect messages(tab) == 0 and tab.texts(css(".listens"))[0] == "4 left"
+}
+
+test "a second damaged save brings the message again" {
+  (tab, _) = solved()
+  meet_damage(tab, "cut", :reload)
+  tab.click("Dismiss")
+  listen(tab, "The Elder")
+  meet_damage(tab, "cut again", each(:other_tab, :change_of_sea))
+  expect messages(tab) == 1
+}
