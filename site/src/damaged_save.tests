@@ -43,7 +43,8 @@ test "a first visit, and a save that can be read, bring no message" {
   expect messages(tab) == 0
 }
 
-// The last three are in a tab that hasn't heard of the damage, and finds it only as it saves.
+// The first two open the page. The last three are in a tab that hasn't heard of the damage, and
+// finds it only as it saves.
 type Meeting = reload | link | other_tab | move | change_of_sea | new_song
 
 fn meet_damage(tab: BrowserTab, damaged: Str, meeting: Meeting) {
@@ -59,19 +60,22 @@ fn meet_damage(tab: BrowserTab, damaged: Str, meeting: Meeting) {
   }
 }
 
-test "however a save is damaged and found, the player is told once that her record has gone" {
+test "however a save is damaged and found, the player keeps her game or is told that it has gone" {
   set_time_limit(120s)
   (tab, saved) = solved()
   damaged: Text =
     each("", "null", saved[..saved.size - 1], saved.replace(`"solved":1`, `"solved":2`))
-  meet_damage(tab, damaged, Meeting.all[each(0..Meeting.all.size)])
-  expect tab.count(css(".record")) == 0 and messages(tab) == 1
+  meeting = Meeting.all[each(0..Meeting.all.size)]
+  meet_damage(tab, damaged, meeting)
+  (records, told) = if meeting is :reload | :link { (0, 1) } else { (1, 0) }
+  expect tab.count(css(".record")) == records and messages(tab) == told
 
+  tab.click(css(".title", text: "The Open Deep"))
   listen(tab, "The Elder")
   wait(1m)
-  expect messages(tab) == 1 and tab.stored(:local, "logbook.unread") == damaged
+  expect messages(tab) == told and tab.stored(:local, "logbook.unread") == damaged
   tab.reload()
-  expect messages(tab) == 0
+  expect tab.count(css(".record")) == records and messages(tab) == 0
 }
 
 test "the message stays dismissed while the new game can't be saved" {
@@ -88,6 +92,6 @@ test "a second damaged save brings the message again" {
   meet_damage(tab, "cut", :reload)
   tab.click("Dismiss")
   listen(tab, "The Elder")
-  meet_damage(tab, "cut again", each(:other_tab, :change_of_sea))
+  meet_damage(tab, "cut again", :reload)
   expect messages(tab) == 1
 }

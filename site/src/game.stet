@@ -1,5 +1,6 @@
 // The saved game, and what the player can do to it. The rules are in logbook.stet and round.stet.
 import storage
+import widgets/toasts
 import ./crossing { Seed }
 import ./excerpt
 import ./logbook { Logbook }
@@ -19,6 +20,13 @@ pub live answer = @round.answer()
 
 // Six digits are plenty, and are short enough to read out.
 fn new_seed() -> Seed { u32(Random.below(1_000_000)) }
+
+// Only a page that opens on a damaged save loses the game. One that's already open keeps its own
+// copy, and saves that at the next move.
+task report_damaged_save {
+  if not @saved.is_unreadable { return }
+  toasts.show("Your saved game couldn't be read, so this is a new one.", kind: :warning, duration: 0s)
+}
 
 // A song mustn't play on over another crossing, even one that was chosen in another tab.
 task hush_between_crossings {
