@@ -1,5 +1,5 @@
 // What a screen reader is given to announce.
-import test_tabs { BrowserTab, css, open_tab, wait }
+import test_tabs { BrowserTab, css, open_tab, role, wait }
 import ./helpers { FakeSpeaker, advice, listen, open_crossing, place_all, wait_for_quiet }
 import ./speaker { Speaker }
 
@@ -31,4 +31,67 @@ test "the reveal's captions are announced" {
   expect announced(tab) == ["Before: the phrase as Ember learned it."]
   tab.click("Play Alba's whole song")
   expect announced(tab) == ["Alba is singing…"]
+}
+
+type Meanwhile = nothing | place | write_note | press_another | open_guide | reveal_elsewhere
+
+fn do_meanwhile(tab: BrowserTab, other: BrowserTab, meanwhile: Meanwhile) {
+  match meanwhile {
+    :nothing => {}
+    :place => tab.click("Put Ember at stop 1")
+    :write_note => tab.paste("Notes on Alba", "twice")
+    :press_another => tab.press_in("Listen to Coral", "enter")
+    :open_guide => {
+      tab.click(role(:button, "How to play"))
+      tab.click("Back to the sea")
+    }
+    :reveal_elsewhere => {
+      place_all(other, ["Ember", "Alba", "Coral"])
+      other.click("Reveal")
+    }
+  }
+}
+
+// test/announcements.mjs covers the time between the press and the first moan.
+test "nothing is announced during a song, whatever is done meanwhile" {
+  set_time_limit(120s)
+  (tab, other) = (open_crossing(), open_tab("/"))
+  meanwhile = Meanwhile.all[each(0..Meanwhile.all.size)]
+  tab.click("Listen to The Elder")
+  always(
+    () => announced(tab).is_empty(),
+    () => {
+      do_meanwhile(tab, other, meanwhile)
+      wait(4s)
+    },
+  )
+
+  expect advice(tab) == "The Elder is singing…"
+  if each(true, false) { tab.click("Hush") } else { wait_for_quiet(tab) }
+  expect announced(tab) == [advice(tab)] and advice(tab) != "The Elder is singing…"
+}
+
+// A screen reader also speaks when the control that has the focus changes its name or state.
+test "the button that was pressed stays as it was until its song ends, even at the last listen" {
+  tab = open_crossing(:ice)
+  listen(tab, "The Elder")
+  for is_last in [false, true] {
+    tab.press_in("Listen to Alba", "enter")
+    always(
+      () => tab.is_focused("Listen to Alba") and tab.is_enabled("Listen to Alba"),
+      () => wait(4s),
+    )
+    wait_for_quiet(tab)
+    expect tab.is_disabled("Listen to Alba") == is_last
+  }
+}
+
+test "a listen that fails is announced, and so is one that can't be saved" {
+  tab = open_crossing()
+  Speaker.wake.answer_next(:unavailable)
+  tab.click("Listen to The Elder")
+  expect announced(tab) == [advice(tab)] and advice(tab).starts_with("This browser wouldn't play")
+  tab.set_storage_full(true)
+  tab.click("Listen to The Elder")
+  expect announced(tab) == ["Your changes couldn't be saved on this device. Dismiss"]
 }
