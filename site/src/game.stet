@@ -18,6 +18,9 @@ pub live voyage = @logbook.voyage(@logbook.sea)
 pub live round = @voyage.round
 pub live answer = @round.answer()
 
+// From the press of Listen until that song ends or is hushed.
+pub live is_listening = listen.running or playback.is_paid_for
+
 // Six digits are plenty, and are short enough to read out.
 fn new_seed() -> Seed { u32(Random.below(1_000_000)) }
 

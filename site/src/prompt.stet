@@ -5,7 +5,13 @@ import ./playback
 
 pub view Prompt() {
   <div class="prompt">
-    <p role="status" class.warning={playback.is_sound_missing}>{@advice}</p>
+    // A screen reader mustn't talk over a listen, so meanwhile the words are outside the status.
+    <p class.warning={playback.is_sound_missing}>
+      <span role="status">
+        if not game.is_listening { {@advice} }
+      </span>
+      if game.is_listening { {@advice} }
+    </p>
 
     // One button does both jobs, so that it keeps the keyboard's focus from one to the other.
     if playback.is_playing or game.round.is_revealed {

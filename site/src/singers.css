@@ -67,8 +67,8 @@ h2 { margin: 0; color: var(--whale); font-size: 1.125rem; line-height: 1.3; whit
 }
 
 .listen[aria-disabled="true"] { opacity: 0.55; cursor: not-allowed; }
-.listen[aria-disabled="false"]:hover { background: color-mix(in srgb, var(--whale) 28%, transparent); }
-.singing .listen { opacity: 1; }
+:where(.singer:not(.singing)) .listen[aria-disabled="false"]:hover { background: color-mix(in srgb, var(--whale) 28%, transparent); }
+.singing .listen { opacity: 1; cursor: not-allowed; }
 .listen.first, .listen.first:hover { background: var(--whale); color: var(--abyss); }
 
 .note {
