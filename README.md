@@ -8,9 +8,9 @@ The page synthesizes all of its sound.
    each card has room for notes. **How to play** has free examples of every sound.
 2. Drag each whale to a stop on the chart, or press a stop's number on its card. A song with one
    change belongs at stop 1, a song with two at stop 2, and so on.
-3. Press **Reveal**. The songs are drawn as aligned ribbons, and each change is played on its own,
-   before and after. From then on you can hear any song, phrase or change as often as you like, or
-   copy a link that gives a friend the same puzzle.
+3. Press **Reveal**. The songs are drawn as aligned ribbons, with your notes, and each change is
+   played on its own, before and after. From then on you can hear any song, phrase or change as often
+   as you like, or copy a link that gives a friend the same puzzle.
 
 | Sea | Singers after the Elder | Phrases | Listens to each | Listens to the Elder |
 |-|-|-|-|-|
@@ -58,12 +58,14 @@ the code that passes a press on to the rules.
 | No later edit undoes or hides an earlier one. | Whatever a singer changed stays as she left it, so a song's changes from the original add up to its stop. An edit is accepted just when the rules allow it. | |
 | The true order is the only one that fits. | No other order has each version one edit from the last, even if an edit may run backward. | Each new puzzle is also solved from its bare sounds as it's made, and is refused unless it has that one solution. It's proved that no seed skips that check. The solver is tested, and so is that making a puzzle always succeeds. |
 | A voice gives no hint of its place. | The list of singers is the same, whatever route they're in. | Each voice is at each stop about equally often, whatever the voices before it, the song's first moan, the kind of change that it makes, or who is first in another sea. |
-| Replays are limited, and the original comes first. | No round has more listens than its sea allows, or begins with another whale. After the Elder, no listen that's left is refused until the reveal. The logbook gives that whale's own version, and counts it. Listens come back only with another puzzle. | That the page plays only what a listen gave, and that a reload or other tabs bring no more. |
+| Replays are limited, and the original comes first. | No round has more listens than its sea allows, or begins with another whale. After the Elder, no listen that's left is refused until the reveal. The logbook gives that whale's own version, and counts it. Listens come back only when a puzzle is replaced. | That the page plays only what a listen gave, and that a reload or other tabs bring no more. |
 | There's no picture of the sound until the reveal. | A round gives out its answer only once it's revealed, which needs a whale at every stop. Until then, its songs and route make no difference to its list of singers, its listens left or the moves that it allows. | That two puzzles with the same whales give the same markup and layout, move by move. |
-| The guess is judged fairly. | No whale is at two stops, and two that meet change places. The score is the number at their true stops. Any full round can be revealed, is counted once, and is solved just when its score is perfect. | The buttons, dragging, and the words of the verdict. |
-| The player's work is kept. | A round with a listen, a placed whale or a note isn't replaced until it's revealed or given up. The page gives one up only after a yes, and the logbook only if it's the puzzle that was named. No move erases a note, except by writing over it. | That the yes was for that puzzle, and that a move goes to the puzzle that its tab shows, whatever another tab has done. |
+| The guess is judged fairly. | No whale is at two stops, and two that meet change places. The score is the number at their true stops. Any full round can be revealed. Unless it's practice, it's then counted, and is solved just when its score is perfect. | The buttons, dragging, and the words of the verdict. |
+| Each song counts once. | No puzzle adds to a sea's record twice, and a practice round never does. A puzzle that can still count has had no listen given back, however often it was given up. A sea remembers just the puzzles that were replaced after a listen or a reveal, and forgets none. | That all this lasts through saving, reloads and other tabs, that a game from before this rule opens, and that the page says which rounds are practice. |
+| The player's work is kept. | A round with a listen, a placed whale or a note isn't replaced until it's revealed or given up. The page gives one up only after a yes, and the logbook only if it's the puzzle that was named. No move erases a note, except by writing over it before the reveal. | That the yes was for that puzzle, and that a move goes to the puzzle that its tab shows, whatever another tab has done. That the reveal shows the notes, and that a damaged save brings its message. |
 | The reveal plays each change on its own. | The tour has every change once, in order. Each is the phrase as its singer learned it and as she left it, in her voice, and differs by that change alone. | That they're played, that the ribbons line up and show what was sung, and what the words say. |
 | The page makes its own sound. | The speaker asks the synthesizer for no other song or voice than it was given. | That the built page's output, echo included, has each whale's whole song, on time and without clipping, that nothing is cut short if the sound is held up, and that Hush fades it out. |
+| The page doesn't talk over a listen. | | That no live region gets words meanwhile, except a warning, and that the pressed button keeps its focus and stays enabled. |
 
 A round's seed is enough to make its answer again, and a link has to carry it. So package.stet says
 which modules may read a seed, make a puzzle, play on with a copy of a round or read the saved game,
@@ -72,7 +74,7 @@ encoders one by one, so it would miss a new one. Beyond it, there are only the t
 
 The scripts in test/ open the built site in Chromium. sound.mjs and held_up.mjs render the page's Web
 Audio offline and write down what they hear, so no test involves a real sound device. secrecy.mjs
-compares markup.
+compares markup, and announcements.mjs watches the live regions.
 
 ## What it does where the brief is silent
 
@@ -87,6 +89,10 @@ compares markup.
 - Each sea keeps its round, notes and record in the browser. A new song is offered after the reveal.
   A friend's link can bring one sooner, and asks before it replaces a round in which you've
   listened, placed a whale or written a note.
+- A tab that's already open when the save is damaged keeps its game, and saves it again at the next
+  move, so it shows no message.
+- A build from before practice rounds doesn't know of the remembered puzzles, so a move in a tab that
+  still runs one makes every sea forget them.
 - The answer is in the browser's storage, so the limits bind only a player who wants them to.
 
 ## The code
