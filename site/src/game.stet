@@ -28,7 +28,11 @@ fn new_seed() -> Seed { u32(Random.below(1_000_000)) }
 // copy, and saves that at the next move.
 task report_damaged_save {
   if not @saved.is_unreadable { return }
-  toasts.show("Your saved game couldn't be read, so this is a new one.", kind: :warning, duration: 0s)
+  toasts.show(
+    "Your saved game couldn't be read, so this is a new one.",
+    kind: :warning,
+    duration: 0s,
+  )
 }
 
 // A song mustn't play on over another crossing, even one that was chosen in another tab.
