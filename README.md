@@ -46,6 +46,28 @@ has been measured, but not yet judged by a person's ear.
   brings it back. And the browser's storage has no lock, so if two tabs save within a few milliseconds,
   one move may be lost.
 
+## Sketches
+
+- **Every whale has a sketch** of the sea's phrases, in words and numbers. A phrase has three parts:
+  its moan, its clicks (0 to 3), and whether it's sung twice. The Elder's moans and clicks start blank,
+  and she never sings a phrase twice. In another whale's sketch, a part that isn't set follows the
+  Elder's and looks different, and one that's set stays until it's changed or cleared. Turning twice
+  off clears it. A whale is *sketched* while any of its own parts is set.
+- **Setting a part** takes two presses at most, or the keyboard. It costs no listen and interrupts none.
+  A whale's Listen button and sketch fit on a screen of 360 by 740 pixels. A sketch can't be played
+  before the reveal, or changed after it.
+- **The route is checked** only while all of the Elder's moans and clicks are set. Each other sketched
+  whale then shows how many of its parts differ from hers. Of two sketched whales at neighboring stops,
+  the later must keep the earlier one's changes exactly and add just one, which isn't in a phrase that
+  the earlier sings twice, and if it's to the clicks is one fewer. Each pair that fails gets a line, in
+  route order. A full route of sketched whales in which none fails is said to fit. None of this moves a
+  whale, blocks Reveal or changes the score.
+- **The reveal lists what was misheard.** A sketched whale's row has each complete phrase that differs
+  from what it sang, with a button that plays the sketch's and then the true one in that whale's voice.
+  If all are complete and right, it says so.
+- **A sketch is the player's work,** as a note is. It's saved, and a link asks before replacing it. It
+  doesn't make a song practice. A new round starts with none, and a link carries none.
+
 ## The rules that it keeps
 
 The proofs are about values: songs as lists of phrases, rounds, the logbook, and what's chosen to be
