@@ -57,3 +57,8 @@ h4 { flex: none; margin: 0; color: var(--whale); font-size: 0.8125rem; font-weig
   .version > :global(.ribbon) { grid-column: 1 / -1; min-height: 3.5rem; }
   .note { grid-column: 1 / -1; padding: 0 0 0.25rem; }
 }
+
+/* Beside the name, a change's sentence would have room for only a word or two on each line. */
+@media (max-width: 34rem) {
+  .what { grid-area: 2 / 1 / auto / -1; }
+}

@@ -41,7 +41,7 @@ pub view Reveal(answer: Crossing) {
 fn verdict(score: Int, stops: Int) -> Text {
   if score == stops { return "You followed the song all the way" }
   if score == 0 { return "The song went another way" }
-  "You placed {score} of {stops} whales"
+  "You got {score} of {stops} whales right"
 }
 
 view Version(answer: Crossing, stop: Int, whale: Whale) {

@@ -30,7 +30,7 @@ test "there's no reveal while a stop is empty, and no picture of a sound before 
 test "the verdict counts the whales that are at their true stops" {
   (guess, verdict) = each(
     (["Ember", "Alba", "Coral"], "You followed the song all the way"),
-    (["Ember", "Coral", "Alba"], "You placed 1 of 3 whales"),
+    (["Ember", "Coral", "Alba"], "You got 1 of 3 whales right"),
     (["Alba", "Coral", "Ember"], "The song went another way"),
   )
   expect revealed(guess).texts(css("#verdict")) == [verdict]
@@ -170,7 +170,7 @@ test "in the largest sea, the reveal and each Hear button play all six changes" 
 
 test "in the largest sea, the reveal tells of every change and draws every phrase" {
   tab = revealed_in_the_ice()
-  expect tab.texts(css("#verdict")) == ["You placed 4 of 6 whales"]
+  expect tab.texts(css("#verdict")) == ["You got 4 of 6 whales right"]
   expect tab.texts(css(".guess.wrong")) == ["Stop 5, not 6", "Stop 6, not 5"]
   expect tab.texts(css(".what p"))[1..] == [
     "Brine turned the rising whoop into a low growl.",
@@ -194,6 +194,15 @@ test "in the largest sea, every phrase lines up with the one above it" {
     moans = tab.bounding_boxes(css(".phrase:nth-child({phrase}) .mark:first-of-type .moan"))
     expect moans.size == 7 and moans.all(box => box.x.is_near(moans[0].x, 2.0))
   }
+}
+
+test "on a phone, each change's sentence takes two lines at most" {
+  tab = revealed_in_the_ice()
+  tab.resize(each(360, 560), 740)
+  sentences = tab.bounding_boxes(css(".what p"))
+  one_line = sentences[0].height
+  expect sentences.size == 7 and one_line < 20.0
+  expect sentences.all(box => box.height < 2.0 * one_line + 1.0)
 }
 
 test "a song, a phrase or a change plays when it's pressed, in place of what was playing" {
