@@ -3,6 +3,7 @@ import json { Json }
 import ./crossing { Seed }
 import ./round { Round }
 import ./sea { Sea }
+import ./sketch { Setting, Sketches }
 import ./song { Song }
 import ./whale { Whale }
 
@@ -11,6 +12,7 @@ import ./whale { Whale }
 pub type Voyage {
   pub round: Round,
   pub notes: Map<Whale, Text> = Map(),
+  pub sketches: Sketches = Sketches(),
   pub finished: Int = 0,
   pub solved: Int = 0,
   // The puzzles that were heard or revealed here. Each is added only as it's replaced, so that a
@@ -45,6 +47,14 @@ pub type Logbook { pub readonly sea: Sea, voyages: List<Voyage> }
     every sea: Sea {
       was = old @voyage(sea)
       if holds_work(was) { @voyage(sea).round.seed() == was.round.seed() }
+    }
+  }
+  // A sketch stays as it was left until its puzzle is replaced, and a new round starts with none.
+  claim every method except [sketch] {
+    every sea: Sea {
+      (voyage, was) = (@voyage(sea), old @voyage(sea))
+      is_replaced = voyage.round.seed() != was.round.seed()
+      identical(voyage.sketches, if is_replaced { Sketches() } else { was.sketches })
     }
   }
   // Only `finish` gives out an answer or changes a record.
@@ -108,20 +118,23 @@ pub fn Voyage.is_practice(self) -> Bool {
   @played.has(@round.seed())
 }
 
-// Whether the player has put anything into a round that isn't over: a listen, a guess or a note.
+// Whether the player has put anything into a round that isn't over: a listen, a guess, a note or
+// a sketch.
 pub fn Voyage.is_under_way(self) -> Bool {
   claim result == holds_work(self)
 
   has_guess = @round.guess[1..].any(placed => placed is not none)
   has_note = @notes.any((_, note) => not note.is_empty())
-  not @round.is_revealed and (not @round.heard.is_empty() or has_guess or has_note)
+  has_sketch = Whale.all.any(whale => @sketches.is_sketched(@round.sea(), whale))
+  not @round.is_revealed and (not @round.heard.is_empty() or has_guess or has_note or has_sketch)
 }
 
 spec fn holds_work(voyage: Voyage) -> Bool {
   not voyage.round.is_revealed
     and (voyage.round.heard.size > 0
       or any stop in 1..voyage.round.guess.size { voyage.round.guess[stop] is not none }
-      or any _, note in voyage.notes { note != "" })
+      or any _, note in voyage.notes { note != "" }
+      or any whale: Whale { voyage.sketches.is_sketched(voyage.round.sea(), whale) })
 }
 
 pub fn Logbook.new(seed: Seed) -> Logbook {
@@ -163,6 +176,7 @@ pub fn Logbook.abandon(edit self, given_up: Seed, seed: Seed) {
   if voyage.round.is_revealed or not voyage.round.heard.is_empty() { voyage.played.add(given_up) }
   voyage.round = Round(@sea, seed)
   voyage.notes = Map()
+  voyage.sketches = Sketches()
 }
 
 spec fn is_fresh(voyage: Voyage, seed: Seed) -> Bool {
@@ -207,6 +221,24 @@ pub fn Logbook.write_note(edit self, whale: Whale, note: Str) {
   @voyages[Int(@sea)].notes[whale] = note
 }
 
+// Sets or clears one part of a whale's sketch. Like a note, it can't be changed after the reveal.
+pub fn Logbook.sketch(edit self, whale: Whale, phrase: Int, setting: Setting) {
+  spec was = old @voyage(@sea)
+  spec is_here = whale == :elder or was.round.singers().has(whale)
+  claim if is_here and 0 <= phrase < @sea.phrases and not was.round.is_revealed {
+    identical(@voyage(@sea).sketches, sketched(was.sketches, whale, phrase, setting))
+  } else {
+    identical(self, old self)
+  }
+
+  // It costs no listen, moves no whale, and doesn't make the song practice.
+  claim identical(@voyage(@sea), Voyage { ..was, sketches: @voyage(@sea).sketches })
+
+  edit voyage = @voyages[Int(@sea)]
+  if voyage.round.is_revealed or not (0 <= phrase < voyage.round.sea().phrases) { return }
+  if whale == :elder or voyage.round.can_move(whale) { voyage.sketches.set(whale, phrase, setting) }
+}
+
 // Reveals the round, and adds it to the record unless it's practice. Returns false if it wasn't
 // ready, or was over.
 pub fn Logbook.finish(edit self) -> Bool {
@@ -245,4 +277,10 @@ spec fn taken_off(before: Round, whale: Whale) -> Round {
   var round = before
   round.take_off_route(whale)
   round
+}
+
+spec fn sketched(before: Sketches, whale: Whale, phrase: Int, setting: Setting) -> Sketches {
+  var sketches = before
+  sketches.set(whale, phrase, setting)
+  sketches
 }

@@ -34,6 +34,28 @@ test "a new round begins with no notes" {
   expect logbook.voyage(:lagoon).notes.size == 0 and logbook.voyage(:lagoon).round.seed() == 2
 }
 
+test "a sketch keeps its round from being replaced, until it's cleared or given up" {
+  var logbook = Logbook(13)
+  logbook.sketch(:alba, 2, :twice(true))
+  logbook.begin(1)
+  expect logbook.voyage(:lagoon).round.seed() == 13
+  if each(true, false) { logbook.sketch(:alba, 2, :twice(false)) } else { logbook.abandon(13, 2) }
+  logbook.begin(1)
+  expect logbook.voyage(:lagoon).round.seed() == 1
+  expect logbook.voyage(:lagoon).sketches == Sketches()
+}
+
+test "a stranger, a phrase that the sea doesn't have and a revealed round can't be sketched" {
+  var logbook = Logbook(13)
+  logbook.sketch(:gale, 0, :twice(true))
+  logbook.sketch(:alba, -1, :twice(true))
+  logbook.sketch(:alba, 3, :twice(true))
+  place_all(edit logbook, [:ember, :alba, :coral])
+  expect logbook.finish()
+  for whale in Whale.all { logbook.sketch(whale, 0, :clicks(1)) }
+  expect logbook.voyage(:lagoon).sketches == Sketches()
+}
+
 // There are few songs and seas, so that the steps often come back to a puzzle.
 type FewSeeds = u32 where it < 3
 
@@ -44,6 +66,7 @@ type Step =
   | hear_the_elder
   | hear_everyone
   | write_note
+  | sketch(Setting)
   | reveal_guess(is_right: Bool)
   | reload
 
@@ -63,6 +86,7 @@ fn take_step(edit logbook: Logbook, step: Step, edit heard: List<Whale>) -> Bool
       if logbook.listen(whale) is not none { heard.push(whale) }
     }
     :write_note => logbook.write_note(:elder, "fall 1")
+    :sketch(setting) => logbook.sketch(route[1], 0, setting)
     :reveal_guess(is_right) => {
       place_all(edit logbook, if is_right { route[1..].list() } else { route[1..].reversed() })
       if logbook.finish() { return is_right }
