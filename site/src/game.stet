@@ -6,6 +6,7 @@ import ./excerpt
 import ./logbook { Logbook }
 import ./playback
 import ./sea { Sea }
+import ./sketch { Setting }
 import ./whale { Whale }
 
 var first_logbook = Logbook(new_seed())
@@ -65,6 +66,10 @@ pub action listen(whale: Whale) {
 pub fn place(whale: Whale, stop: Int) { _ = make_move(it => it.place(whale, stop)) }
 pub fn take_off_route(whale: Whale) { _ = make_move(it => it.take_off_route(whale)) }
 pub fn write_note(whale: Whale, note: Str) { _ = make_move(it => it.write_note(whale, note)) }
+
+pub fn sketch(whale: Whale, phrase: Int, setting: Setting) {
+  _ = make_move(it => it.sketch(whale, phrase, setting))
+}
 
 pub fn finish() {
   if make_move(it => it.finish()) != true { return }

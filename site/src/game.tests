@@ -6,7 +6,7 @@ import ./speaker { Speaker }
 
 with test_tabs, Speaker = FakeSpeaker {}
 
-type Move = listen | place | take_off_route | write_note | reveal_it
+type Move = listen | place | take_off_route | write_note | sketch | reveal_it
 
 fn make(tab: BrowserTab, move: Move) {
   match move {
@@ -14,6 +14,7 @@ fn make(tab: BrowserTab, move: Move) {
     :place => tab.click("Put Coral at stop 1")
     :take_off_route => tab.click("Put Coral at stop 2")
     :write_note => tab.paste("Notes on Coral", "two trills")
+    :sketch => tab.click("Coral's phrase 2, twice")
     :reveal_it => tab.click("Reveal")
   }
 

@@ -59,6 +59,49 @@ pub fn place_all(tab: BrowserTab, names: [Str]) {
   for index, name in names { tab.click("Put {name} at stop {index + 1}") }
 }
 
+// Picks a moan or a count of clicks, as in `pick(tab, "Alba's phrase 2, clicks", "1 click")`.
+pub fn pick(tab: BrowserTab, part: Str, choice: Str) {
+  tab.click(part)
+  tab.click(role(:option, choice))
+}
+
+pub fn sketch_the_elder(tab: BrowserTab, phrases: [(Str, Str)]) {
+  for index, (moan, clicks) in phrases {
+    pick(tab, "The Elder's phrase {index + 1}, moan", moan)
+    pick(tab, "The Elder's phrase {index + 1}, clicks", clicks)
+  }
+}
+
+// What a whale's card says of each phrase, as in "high trill, 1 click*, twice*". A star marks a
+// part that's drawn as set.
+pub fn sketch_of(tab: BrowserTab, name: Str) -> List<Text> {
+  List.filled_by(tab.count(css("[aria-label='Sketch of {name}'] .parts")), index => {
+    phrase = "{name}'s phrase {index + 1}"
+    var parts = ["moan", "clicks"].map(part => {
+      star = if tab.count(css(`.set[aria-label="` + "{phrase}, {part}" + `"]`)) == 1 {
+        "*"
+      } else {
+        ""
+      }
+
+      tab.texts("{phrase}, {part}").join("") + star
+    })
+
+    if name != "The Elder" and tab.is_checked("{phrase}, twice") { parts.push("twice*") }
+    parts.join(", ")
+  })
+}
+
+pub fn is_unsketched(tab: BrowserTab) -> Bool {
+  tab.count(css(".sketch .part")) > 0 and tab.count(css(".sketch .set")) == 0
+}
+
+// The words in every live region on the page.
+pub fn announced(tab: BrowserTab) -> List<Text> {
+  tab.texts(css("[role=status], [role=alert], [role=log], [aria-live], output"))
+    .filter(words => not words.is_empty())
+}
+
 // The whales on the chart from west to east, by where they're drawn.
 pub fn on_chart(tab: BrowserTab) -> List<Text> {
   var drawn = List<(F64, Text)>()

@@ -1,15 +1,11 @@
 // What a screen reader is given to announce.
-import test_tabs { BrowserTab, css, open_tab, role, wait }
-import ./helpers { FakeSpeaker, advice, listen, open_crossing, place_all, wait_for_quiet }
+import test_tabs { BrowserTab, open_tab, role, wait }
+import ./helpers {
+  FakeSpeaker, advice, announced, listen, open_crossing, pick, place_all, wait_for_quiet,
+}
 import ./speaker { Speaker }
 
 with test_tabs, Speaker = FakeSpeaker {}
-
-// The words in every live region on the page.
-fn announced(tab: BrowserTab) -> List<Text> {
-  tab.texts(css("[role=status], [role=alert], [role=log], [aria-live], output"))
-    .filter(words => not words.is_empty())
-}
 
 test "a listen is shown but not announced, and the advice after it is" {
   tab = open_crossing()
@@ -33,13 +29,21 @@ test "the reveal's captions are announced" {
   expect announced(tab) == ["Alba is singing…"]
 }
 
-type Meanwhile = nothing | place | write_note | press_another | open_guide | reveal_elsewhere
+type Meanwhile =
+  | nothing
+  | place
+  | write_note
+  | sketch
+  | press_another
+  | open_guide
+  | reveal_elsewhere
 
 fn do_meanwhile(tab: BrowserTab, other: BrowserTab, meanwhile: Meanwhile) {
   match meanwhile {
     :nothing => {}
     :place => tab.click("Put Ember at stop 1")
     :write_note => tab.paste("Notes on Alba", "twice")
+    :sketch => pick(tab, "The Elder's phrase 1, moan", "falling cry")
     :press_another => tab.press_in("Listen to Coral", "enter")
     :open_guide => {
       tab.click(role(:button, "How to play"))

@@ -5,6 +5,7 @@ import ./figure { Figure }
 import ./game
 import ./playback
 import ./round { listens_allowed }
+import ./sketching { Sketch }
 import ./whale { Whale }
 
 pub view Singers() {
@@ -21,6 +22,7 @@ view Card(whale: Whale) {
     <h2>{whale.title}</h2>
     <ListenButton whale={whale}/>
     <Listens whale={whale}/>
+    <Sketch whale={whale}/>
     <Note whale={whale}/>
     if whale == :elder {
       <p class="origin">"Sings the original"</p>

@@ -2,8 +2,12 @@
 import ./crossing { Crossing }
 import ./song { Phrase }
 
+pub fn describe_clicks(clicks: Int) -> Text {
+  if clicks == 0 { "no clicks" } else { clicks.with_noun("click", "clicks") }
+}
+
 pub fn describe_phrase(phrase: Phrase) -> Text {
-  clicks = if phrase.clicks == 0 { "no clicks" } else { phrase.clicks.with_noun("click", "clicks") }
+  clicks = describe_clicks(phrase.clicks)
   "{phrase.moan.description} and {clicks}" + if phrase.is_repeated { ", twice" } else { "" }
 }
 

@@ -116,6 +116,16 @@ async function open_page(send, url, prepare) {
     wait_until,
     click,
     is_quiet: () => run(is_quiet),
+    // Picks a moan or a count of clicks for one part of a sketch.
+    async pick(part, choice) {
+      await click(part)
+      await wait_until(() => document.querySelector("[role=option]") !== null)
+      await run(choice => {
+        const options = [...document.querySelectorAll("[role=option]")]
+        options.find(option => option.textContent === choice).click()
+      }, choice)
+      await wait_until(() => document.querySelector("[role=option]") === null)
+    },
     async begin_listen(name) {
       await click(`Listen to ${name}`)
       await wait_until(is_singing)
