@@ -1,12 +1,22 @@
 // The sketch on a whale's card, which has a row for each phrase.
 import widgets/menus
 import ./game
+import ./playback
 import ./song { Clicks, Moan, most_clicks }
 import ./whale { Whale }
 import ./wording { describe_clicks }
 
 pub view Sketch(whale: Whale) {
-  <div class="sketch" role="group" aria-label="Sketch of {whale.title}">
+  // A listen is too short to spend on scrolling. This waits a moment, or the second half of a double
+  // press on Listen would land on a part.
+  task come_into_view {
+    run while playback.is_paid_for and playback.singer == whale
+
+    await sleep(300ms)
+    Window.scroll_into_view("sketch-{whale.name}")
+  }
+
+  <div id="sketch-{whale.name}" class="sketch" role="group" aria-label="Sketch of {whale.title}">
     <p class="heading">"Sketch"</p>
     for phrase in 0..game.round.sea().phrases { <Row whale={whale} phrase={phrase}/> }
   </div>

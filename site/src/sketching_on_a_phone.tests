@@ -1,0 +1,83 @@
+// Sketching a song as it's sung, on a small screen.
+import test_tabs { BrowserTab, css, open_blank_tab, role, wait }
+import ./helpers {
+  FakeSpeaker, advice, announced, listen, played, sketch_of, sketch_the_elder, wait_for_quiet,
+}
+import ./speaker { Speaker }
+
+with test_tabs, Speaker = FakeSpeaker {}
+
+const coral = css("[aria-label='Sketch of Coral']")
+
+fn open_on_a_phone() -> BrowserTab {
+  tab = open_blank_tab()
+  tab.add_touch_screen()
+  tab.resize(360, 740)
+  tab.visit("/?sea=ice&song=77")
+  tab
+}
+
+fn is_clear_of_the_prompt(tab: BrowserTab, target: Str) -> Bool {
+  box = tab.bounding_box(target)
+  box.y >= 0.0 and box.y + box.height <= tab.bounding_box(css(".prompt")).y
+}
+
+fn tap_choice(tab: BrowserTab, part: Str, choice: Str) {
+  tab.tap(part)
+  expect tab.bounding_boxes(role(:option))
+    .all(box => box.x >= 0.0 and box.x + box.width <= 360.0 and 0.0 <= box.y <= 740.0 - box.height)
+  tab.tap(role(:option, choice))
+}
+
+test "the longest song can be sketched as it's sung, without scrolling or a word announced" {
+  set_time_limit(120s)
+  tab = open_on_a_phone()
+  listen(tab, "The Elder")
+  sketch_the_elder(tab, [
+    ("rising whoop", "2 clicks"),
+    ("dipping call", "2 clicks"),
+    ("arching wail", "1 click"),
+    ("falling cry", "2 clicks"),
+  ])
+
+  tab.tap("Listen to Coral")
+  wait(400ms)
+  expect is_clear_of_the_prompt(tab, "Listen to Coral") and is_clear_of_the_prompt(tab, coral)
+  (parts, hushes) = (tab.bounding_boxes(css(".part")), Speaker.hush.calls.size)
+  always(
+    () => announced(tab).is_empty() and tab.bounding_boxes(css(".part")) == parts,
+    () => {
+      tab.tap("Coral's phrase 1, twice")
+      tap_choice(tab, "Coral's phrase 2, moan", "level hum")
+      tap_choice(tab, "Coral's phrase 2, clicks", "1 click")
+      tap_choice(tab, "Coral's phrase 3, moan", "high trill")
+      tap_choice(tab, "Coral's phrase 3, clicks", "no clicks")
+      tab.tap("Coral's phrase 4, twice")
+      wait(8s)
+    },
+  )
+
+  expect advice(tab) == "Coral is singing…" and Speaker.hush.calls.size == hushes
+  wait_for_quiet(tab)
+  expect played()[1..] == ["Coral: rise . . rise . . hum . trill fall . . fall . ."]
+  expect sketch_of(tab, "Coral") == [
+    "rising whoop, 2 clicks, twice*",
+    "level hum*, 1 click*",
+    "high trill*, no clicks*",
+    "falling cry, 2 clicks, twice*",
+  ]
+  expect tab.texts(css(".listens"))[3] == "1 left"
+  expect not tab.overflows_horizontally(css("html, .singer, .part"))
+}
+
+test "a listen brings its sketch onto the screen, but not under a second press" {
+  tab = open_on_a_phone()
+  elder = css("[aria-label='Sketch of The Elder']")
+  before = tab.bounding_box(elder)
+  tab.tap("Listen to The Elder")
+  wait(200ms)
+  expect tab.bounding_box(elder) == before
+  expect not is_clear_of_the_prompt(tab, elder)
+  wait(200ms)
+  expect is_clear_of_the_prompt(tab, "Listen to The Elder") and is_clear_of_the_prompt(tab, elder)
+}
