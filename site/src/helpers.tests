@@ -72,6 +72,23 @@ pub fn sketch_the_elder(tab: BrowserTab, phrases: [(Str, Str)]) {
   }
 }
 
+// These are the right sketches for the lagoon's song 13, if `first` is Ember and `second` is Alba.
+pub fn sketch_song_13(tab: BrowserTab, first: Str = "Ember", second: Str = "Alba") {
+  sketch_the_elder(tab, elder_of_song_13)
+  for name in [first, second, "Coral"] { pick(tab, "{name}'s phrase 2, clicks", "1 click") }
+  for name in [second, "Coral"] { tab.click("{name}'s phrase 2, twice") }
+  pick(tab, "Coral's phrase 3, moan", "rising whoop")
+}
+
+pub const elder_of_song_13: List<(Str, Str)> = [("falling cry", "1 click"), ("high trill", "2 clicks"), ("low growl", "2 clicks")]
+
+// The count of changes on each of these whales' cards, or "" if it has none.
+pub fn counts(tab: BrowserTab, names: [Str]) -> List<Text> {
+  names.map(name => tab.texts(css("[aria-label='Sketch of {name}'] .changes")).join(""))
+}
+
+pub fn route_lines(tab: BrowserTab) -> List<Text> { tab.texts(css(".route-check li")) }
+
 // What a whale's card says of each phrase, as in "high trill, 1 click*, twice*". A star marks a
 // part that's drawn as set.
 pub fn sketch_of(tab: BrowserTab, name: Str) -> List<Text> {

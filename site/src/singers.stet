@@ -5,13 +5,14 @@ import ./figure { Figure }
 import ./game
 import ./playback
 import ./round { listens_allowed }
-import ./sketching { Sketch }
+import ./sketching { RouteCheck, Sketch }
 import ./whale { Whale }
 
 pub view Singers() {
   <ul class="singers" aria-label="The singers">
     for whale in [Whale.elder] + game.round.singers() { <Card whale={whale}/> }
   </ul>
+  <RouteCheck/>
 }
 
 view Card(whale: Whale) {

@@ -1,7 +1,7 @@
 // What the player thinks that each whale sang. Nothing here knows the true songs.
 import json { Json }
 import ./sea { Sea }
-import ./song { Clicks, Moan, Phrase }
+import ./song { Clicks, Moan, Phrase, Song }
 import ./whale { Whale }
 
 // One phrase of a sketch. A part that isn't set is none, or false.
@@ -56,6 +56,18 @@ pub fn Sketches.is_sketched(self, sea: Sea, whale: Whale) -> Bool {
   }
 
   false
+}
+
+// The whole song that's shown for a whale. Returns none if any of it is blank.
+pub fn Sketches.song(self, sea: Sea, whale: Whale) -> Song? {
+  claim (result is none) == any phrase in 0..sea.phrases { @shown(whale, phrase).complete() is none }
+  claim if result is some(song) {
+    song.size == sea.phrases and every at, phrase in song { @shown(whale, at).complete() == phrase }
+  }
+
+  var song = List<Phrase>()
+  for phrase in 0..sea.phrases { song.push(try @shown(whale, phrase).complete()) }
+  song
 }
 
 pub fn Sketches.set(edit self, whale: Whale, phrase: Int, setting: Setting) {

@@ -1,6 +1,7 @@
 /* It borrows some of the card's padding, so that a phrase fits one row of the narrowest card. */
 .sketch { display: grid; grid-column: 1 / -1; gap: 3px; margin: 0.375rem -0.375rem 0; }
 .heading { display: flex; justify-content: space-between; margin: 0 0.375rem; color: var(--muted-foreground); font-size: 0.8125rem; line-height: 1.25rem; }
+.changes { color: var(--whale); font-weight: 600; }
 
 .parts { display: grid; grid-template-columns: 0.625rem minmax(0, 4fr); grid-auto-columns: minmax(0, 3fr); grid-auto-flow: column; align-items: center; gap: 2px; }
 .index { color: var(--muted-foreground); font-size: 0.75rem; }
@@ -37,6 +38,29 @@
 .part.set { border: 1px solid var(--whale); background: color-mix(in srgb, var(--whale) 22%, transparent); color: #fff; font-style: normal; }
 .twice input { width: 0.8125rem; height: 0.8125rem; margin: 0; }
 .twice input:not(:checked) { background: none; }
+
+/* It's below the cards and keeps room for all its lines, so that they too move nothing. */
+.route-check {
+  --columns: 3;
+  display: flex;
+  flex-wrap: wrap;
+  align-content: start;
+  justify-content: center;
+  gap: 0 1.5rem;
+  min-height: calc(round(up, var(--pairs) / var(--columns), 1) * 1.25rem);
+  margin: 0;
+  padding: 0;
+  font-size: 0.875rem;
+  line-height: 1.25rem;
+  list-style: none;
+}
+
+.route-check li { margin: 0; }
+.misfit { color: var(--wrong); }
+.fits { color: var(--right); }
+
+@media (width <= 66rem) { .route-check { --columns: 2; } }
+@media (width <= 45rem) { .route-check { --columns: 1; } }
 
 @media (pointer: coarse) {
   .part { height: 2.5rem; }

@@ -1,5 +1,6 @@
 // The sketch on a whale's card, which has a row for each phrase.
 import widgets/menus
+import ./fit
 import ./game
 import ./playback
 import ./song { Clicks, Moan, most_clicks }
@@ -17,9 +18,29 @@ pub view Sketch(whale: Whale) {
   }
 
   <div id="sketch-{whale.name}" class="sketch" role="group" aria-label="Sketch of {whale.title}">
-    <p class="heading">"Sketch"</p>
+    <p class="heading">
+      "Sketch"
+      if fit.changes(game.voyage.sketches, game.round.sea(), whale) is some(count) {
+        <span class="changes">{count.with_noun("change", "changes")}</span>
+      }
+    </p>
     for phrase in 0..game.round.sea().phrases { <Row whale={whale} phrase={phrase}/> }
   </div>
+}
+
+// What the sketches say of the route. It isn't a live region, since it changes during listens.
+pub view RouteCheck() {
+  live sea = game.round.sea()
+
+  <ul class="route-check" aria-label="Your route, by your sketches" style.--pairs={@sea.stops}>
+    for misfit in fit.misfits(game.voyage.sketches, @sea, game.round.guess) {
+      earlier = if misfit.earlier == :elder { "the Elder" } else { misfit.earlier.title }
+      <li class="misfit">"By your sketches, {misfit.later.title} can't follow {earlier}."</li>
+    }
+    if fit.fits(game.voyage.sketches, @sea, game.round.guess) {
+      <li class="fits">"Your sketches fit this route."</li>
+    }
+  </ul>
 }
 
 view Row(whale: Whale, phrase: Int) {

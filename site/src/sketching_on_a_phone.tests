@@ -1,7 +1,8 @@
 // Sketching a song as it's sung, on a small screen.
 import test_tabs { BrowserTab, css, open_blank_tab, role, wait }
 import ./helpers {
-  FakeSpeaker, advice, announced, listen, played, sketch_of, sketch_the_elder, wait_for_quiet,
+  FakeSpeaker, advice, announced, counts, listen, played, sketch_of, sketch_the_elder,
+  wait_for_quiet,
 }
 import ./speaker { Speaker }
 
@@ -66,7 +67,7 @@ test "the longest song can be sketched as it's sung, without scrolling or a word
     "high trill*, no clicks*",
     "falling cry, 2 clicks, twice*",
   ]
-  expect tab.texts(css(".listens"))[3] == "1 left"
+  expect counts(tab, ["Coral"]) == ["6 changes"] and tab.texts(css(".listens"))[3] == "1 left"
   expect not tab.overflows_horizontally(css("html, .singer, .part"))
 }
 

@@ -1,0 +1,86 @@
+// The counts of changes, and the lines about the route, as the page shows them.
+import test_tabs { BoundingBox, BrowserTab, becomes_true, css, open_tab }
+import ./helpers {
+  FakeSpeaker, counts, elder_of_song_13, pick, place_all, route_lines, sketch_of, sketch_song_13,
+  sketch_the_elder,
+}
+import ./speaker { Speaker }
+
+with test_tabs, Speaker = FakeSpeaker {}
+
+const song_13 = "/?sea=lagoon&song=13"
+const route: List<Str> = ["Ember", "Alba", "Coral"]
+const fitting: List<Text> = ["Your sketches fit this route."]
+
+test "right sketches count each whale's stop, and only the true route fits" {
+  tab = open_tab(song_13)
+  sketch_song_13(tab)
+  expect counts(tab, ["The Elder"] + route) == ["", "1 change", "2 changes", "3 changes"]
+  expect tab.texts(css(".listens")) == ["6 left", "4 left", "4 left", "4 left"]
+  expect route_lines(tab).is_empty()
+
+  place_all(tab, ["Alba", "Ember", "Coral"])
+  expect route_lines(tab) == [
+    "By your sketches, Alba can't follow the Elder.",
+    "By your sketches, Ember can't follow Alba.",
+    "By your sketches, Coral can't follow Ember.",
+  ]
+  tab.click("Put Ember at stop 2")
+  expect route_lines(tab) == ["By your sketches, Alba can't follow the Elder."]
+  tab.click("Put Ember at stop 1")
+  expect route_lines(tab).is_empty()
+  tab.click("Put Alba at stop 2")
+  expect route_lines(tab) == fitting
+}
+
+test "the counts and lines follow each correction to the Elder's sketch" {
+  tab = open_tab(song_13)
+  sketch_song_13(tab)
+  place_all(tab, route)
+  pick(tab, "The Elder's phrase 1, moan", "dipping call")
+  expect route.all(name => sketch_of(tab, name)[0] == "dipping call, 1 click")
+  expect counts(tab, route) == ["1 change", "2 changes", "3 changes"]
+    and route_lines(tab) == fitting
+
+  pick(tab, "The Elder's phrase 2, clicks", "1 click")
+  expect counts(tab, route) == ["0 changes", "1 change", "2 changes"]
+  expect route_lines(tab) == ["By your sketches, Ember can't follow the Elder."]
+  pick(tab, "The Elder's phrase 2, clicks", "3 clicks")
+  expect counts(tab, route) == ["1 change", "2 changes", "3 changes"]
+  expect route_lines(tab) == ["By your sketches, Ember can't follow the Elder."]
+
+  pick(tab, "The Elder's phrase 3, moan", "Leave blank")
+  expect counts(tab, route) == ["", "", ""] and route_lines(tab).is_empty()
+  expect route.map(name => sketch_of(tab, name)[2])
+    == ["moan?, 2 clicks", "moan?, 2 clicks", "rising whoop*, 2 clicks"]
+}
+
+test "a phrase that's sung twice can't be changed, and a failed check doesn't touch the score" {
+  tab = open_tab(song_13)
+  sketch_the_elder(tab, elder_of_song_13)
+  pick(tab, "Alba's phrase 2, clicks", "1 click")
+  for name in ["Alba", "Ember", "Coral", "Coral"] { tab.click("{name}'s phrase 2, twice") }
+  place_all(tab, route)
+  expect counts(tab, route) == ["1 change", "2 changes", ""]
+  expect route_lines(tab) == ["By your sketches, Alba can't follow Ember."]
+  tab.click("Reveal")
+  expect tab.texts(css(".record")) == ["1 of 1 solved"]
+}
+
+fn cards(tab: BrowserTab) -> List<BoundingBox> { tab.bounding_boxes(css(".singer, .route-check")) }
+
+test "lines that come and go move no card, even at the foot of the page" {
+  set_time_limit(120s)
+  tab = open_tab("/?sea=ice&song=77")
+  tab.resize(each(360, 760, 1280), 740)
+  names = ["Alba", "Brine", "Coral", "Ember", "Fathom", "Gale"]
+  sketch_the_elder(tab, elder_of_song_13 + [("level hum", "1 click")])
+  place_all(tab, names)
+  for name in names { pick(tab, "{name}'s phrase 4, clicks", "3 clicks") }
+  tab.scroll_by(css("html"), 0.0, 5000.0)
+  before = cards(tab)
+  expect route_lines(tab).size == 6 and not tab.overflows_horizontally(css("html"))
+  pick(open_tab("/"), "The Elder's phrase 4, clicks", "Leave blank")
+  expect becomes_true(1s, () => route_lines(tab).is_empty())
+  expect cards(tab) == before
+}
