@@ -1,6 +1,6 @@
 // The pieces of a crossing that can be played.
 import ./crossing { Crossing }
-import ./song { Song }
+import ./song { Phrase, Song }
 import ./whale { Whale }
 import ./wording { describe_change, describe_phrase }
 
@@ -92,6 +92,19 @@ pub fn one_change(answer: Crossing, stop: Int) -> List<Excerpt> {
       caption: "Before: the phrase as {after.voice.title} learned it.",
     },
     Excerpt { ..after, caption: "After: {describe_change(answer, stop)}" },
+  ]
+}
+
+// A phrase as the player sketched it, and then as it was sung. Only the true one is in the ribbons.
+pub fn heard_and_sung(answer: Crossing, cell: Cell, heard: Phrase) -> List<Excerpt> {
+  claim result.size == 2 and result[0].phrases == [heard]
+  claim result[1].phrases == [answer.lineage.versions[cell.stop][cell.phrase]]
+  claim every excerpt in result { excerpt.voice == answer.route[cell.stop] }
+
+  sung = one_phrase(answer, cell)
+  [
+    Excerpt { voice: sung.voice, phrases: [heard], caption: "You heard {describe_phrase(heard)}." },
+    Excerpt { ..sung, caption: "It was {describe_phrase(sung.phrases[0])}." },
   ]
 }
 

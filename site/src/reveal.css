@@ -44,6 +44,9 @@ h3 { margin: 0; color: var(--whale); font-size: 1.125rem; line-height: 1.25; }
 .what { display: flex; align-items: center; justify-content: space-between; gap: 0.625rem; }
 .what p { margin: 0; font-size: 0.875rem; line-height: 1.3; }
 
+.hearing { display: flex; grid-column: 2 / -1; align-items: center; gap: 0.625rem; padding: 0.125rem 0 0.375rem; }
+.hearing p { margin: 0; font-size: 0.875rem; line-height: 1.3; }
+
 /* A note has a line to itself, so that however long it is, its ribbon keeps its size and place. */
 .note { display: flex; grid-column: 2 / -1; align-items: baseline; gap: 0.625rem; padding: 0.25rem 0 0.5rem; }
 h4 { flex: none; margin: 0; color: var(--whale); font-size: 0.8125rem; font-weight: 500; }
@@ -53,9 +56,10 @@ h4 { flex: none; margin: 0; color: var(--whale); font-size: 0.8125rem; font-weig
   .version { grid-template-columns: auto minmax(0, 1fr); padding: 0.625rem 0.5rem 0.375rem; row-gap: 0.375rem; }
   .who { grid-template-columns: 2.5rem 6rem; column-gap: 0.375rem; }
   .what { grid-area: 1 / 2; }
-  .what p { font-size: 0.8125rem; }
+  .what p, .hearing p { font-size: 0.8125rem; }
   .version > :global(.ribbon) { grid-column: 1 / -1; min-height: 3.5rem; }
-  .note { grid-column: 1 / -1; padding: 0 0 0.25rem; }
+  .hearing { justify-content: space-between; }
+  .note, .hearing { grid-column: 1 / -1; padding: 0 0 0.25rem; }
 }
 
 /* Beside the name, a change's sentence would have room for only a word or two on each line. */

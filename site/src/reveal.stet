@@ -1,13 +1,14 @@
 // The answer: every version as a ribbon, in the order that the song traveled.
 import icons { Icon }
 import ./crossing { Crossing }
-import ./excerpt { one_change, whole_song }
+import ./excerpt { Cell, heard_and_sung, one_change, whole_song }
 import ./game
+import ./mishearing { is_heard_right, mishearings }
 import ./playback
 import ./ribbon { Ribbon }
 import ./sharing { ShareButton }
 import ./whale { Whale }
-import ./wording { describe_change }
+import ./wording { describe_change, describe_phrase }
 
 pub view Reveal(answer: Crossing) {
   score = game.round.score() else return
@@ -79,8 +80,31 @@ view Version(answer: Crossing, stop: Int, whale: Whale) {
         </button>
       }
     </div>
+    <Hearing answer={answer} stop={stop}/>
     <Note whale={whale}/>
   </li>
+}
+
+// How the player's sketch compares with what was sung.
+view Hearing(answer: Crossing, stop: Int) {
+  if is_heard_right(game.voyage.sketches, answer, stop) {
+    <div class="hearing right"><p>"You heard every phrase right."</p></div>
+  }
+  for slip in mishearings(game.voyage.sketches, answer, stop) {
+    <div class="hearing">
+      <p>
+        "Phrase {slip.phrase + 1}: you heard {describe_phrase(slip.heard)}. "
+        "It was {describe_phrase(slip.sung)}."
+      </p>
+      <button
+        class="small"
+        aria-label="Compare {answer.route[stop].title}'s phrase {slip.phrase + 1}"
+        on.click={playback.play(heard_and_sung(answer, Cell { stop, phrase: slip.phrase }, slip.heard))}
+      >
+        <Icon name={icons.ear}/>"Compare"
+      </button>
+    </div>
+  }
 }
 
 view Note(whale: Whale) {

@@ -1,7 +1,7 @@
 // Sketching a song as it's sung, on a small screen.
 import test_tabs { BrowserTab, css, open_blank_tab, role, wait }
 import ./helpers {
-  FakeSpeaker, advice, announced, counts, listen, played, sketch_of, sketch_the_elder,
+  FakeSpeaker, advice, announced, counts, listen, place_all, played, sketch_of, sketch_the_elder,
   wait_for_quiet,
 }
 import ./speaker { Speaker }
@@ -69,6 +69,15 @@ test "the longest song can be sketched as it's sung, without scrolling or a word
   ]
   expect counts(tab, ["Coral"]) == ["6 changes"] and tab.texts(css(".listens"))[3] == "1 left"
   expect not tab.overflows_horizontally(css("html, .singer, .part"))
+
+  place_all(tab, ["Gale", "Alba", "Fathom", "Ember", "Brine", "Coral"])
+  tab.click("Reveal")
+  expect tab.texts(css(".hearing")) == List<Text>.filled(2, "You heard every phrase right.")
+  expect not tab.overflows_horizontally(css("html, .reveal"))
+  for phrase in 1..=4 {
+    moans = tab.bounding_boxes(css(".phrase:nth-child({phrase}) .mark:first-of-type .moan"))
+    expect moans.size == 7 and moans.all(box => box.x.is_near(moans[0].x, 2.0))
+  }
 }
 
 test "a listen brings its sketch onto the screen, but not under a second press" {

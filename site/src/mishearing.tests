@@ -1,0 +1,112 @@
+// What the reveal says of each sketch.
+import test_tabs { BrowserTab, css, open_tab, wait }
+import ./helpers {
+  FakeSpeaker, advice, counts, elder_of_song_13, pick, place_all, played, route_lines,
+  sketch_song_13, sketch_the_elder, wait_for_quiet,
+}
+import ./speaker { Speaker }
+
+with test_tabs, Speaker = FakeSpeaker {}
+
+const song_13 = "/?sea=lagoon&song=13"
+const route: List<Str> = ["Ember", "Alba", "Coral"]
+const all_right = "You heard every phrase right."
+
+// All that the rows of the Elder, Ember, Alba and Coral say of their sketches.
+fn rows(tab: BrowserTab) -> List<Text> {
+  [1, 2, 3, 4].map(row => tab.texts(css(".version:nth-child({row}) .hearing p")).join(" | "))
+}
+
+test "right sketches are said to be right, in every row" {
+  tab = open_tab(song_13)
+  sketch_song_13(tab)
+  place_all(tab, route)
+  tab.click("Reveal")
+  expect rows(tab) == List<Text>.filled(4, all_right) and tab.count(css(".hearing button")) == 0
+}
+
+test "sketches that fit a wrong route are corrected, and a button plays both phrases" {
+  tab = open_tab(song_13)
+  sketch_song_13(tab, first: "Alba", second: "Ember")
+  place_all(tab, ["Alba", "Ember", "Coral"])
+  expect route_lines(tab) == ["Your sketches fit this route."]
+  tab.click("Reveal")
+  for _ in 0..2 {
+    expect tab.texts(css("#verdict")) == ["You got 1 of 3 whales right"]
+    expect rows(tab) == [
+      all_right,
+      "Phrase 2: you heard high trill and 1 click, twice. It was high trill and 1 click.",
+      "Phrase 2: you heard high trill and 1 click. It was high trill and 1 click, twice.",
+      all_right,
+    ]
+    before = played().size
+    tab.click("Compare Ember's phrase 2")
+    wait(1s)
+    expect advice(tab) == "You heard high trill and 1 click, twice."
+    expect tab.count(css(".playing")) == 0
+    wait(3s)
+    expect advice(tab) == "It was high trill and 1 click."
+    expect tab.name_of(css(".phrase.playing")) == "Ember's high trill and 1 click"
+    wait_for_quiet(tab)
+    expect played()[before..] == ["Ember: trill . trill .", "Ember: trill ."]
+    tab.reload()
+  }
+}
+
+test "a part that follows the Elder's counts, but an unsketched whale gets nothing" {
+  tab = open_tab(song_13)
+  sketch_the_elder(tab, elder_of_song_13)
+  pick(tab, "Alba's phrase 2, clicks", "1 click")
+  for name in ["Alba", "Ember", "Coral", "Coral"] { tab.click("{name}'s phrase 2, twice") }
+  place_all(tab, route)
+  tab.click("Reveal")
+  expect rows(tab) == [
+    all_right,
+    "Phrase 2: you heard high trill and 2 clicks, twice. It was high trill and 1 click.",
+    all_right,
+    "",
+  ]
+}
+
+test "a phrase with a blank moan or blank clicks is skipped" {
+  tab = open_tab(song_13)
+  sketch_the_elder(tab, [("rising whoop", "1 click")])
+  pick(tab, "The Elder's phrase 2, moan", "level hum")
+  pick(tab, "Ember's phrase 2, clicks", "no clicks")
+  place_all(tab, route)
+  expect counts(tab, route) == ["", "", ""] and route_lines(tab).is_empty()
+  tab.click("Reveal")
+  first = "Phrase 1: you heard rising whoop and 1 click. It was falling cry and 1 click."
+  second = "Phrase 2: you heard level hum and no clicks. It was high trill and 1 click."
+  expect rows(tab) == [first, "{first} | {second}", "", ""]
+
+  tab.click("Compare Ember's phrase 2")
+  wait_for_quiet(tab)
+  expect played()[1..] == ["Ember: hum", "Ember: trill ."]
+}
+
+test "a sketch that's right as far as it goes is neither corrected nor praised" {
+  tab = open_tab(song_13)
+  sketch_the_elder(tab, elder_of_song_13[..2])
+  pick(tab, "The Elder's phrase 3, clicks", "3 clicks")
+  place_all(tab, route)
+  tab.click("Reveal")
+  expect rows(tab) == ["", "", "", ""]
+}
+
+test "with every phrase of the largest sea wrong, all are listed and the ribbons still line up" {
+  set_time_limit(120s)
+  tab = open_tab("/?sea=ice&song=77")
+  tab.resize(each(360, 1280), 740)
+  sketch_the_elder(tab, List.filled(4, ("arching wail", "3 clicks")))
+  names = ["Gale", "Alba", "Fathom", "Ember", "Brine", "Coral"]
+  for name in names { tab.click("{name}'s phrase 3, twice") }
+  place_all(tab, names)
+  tab.click("Reveal")
+  expect tab.count(css(".hearing button")) == 28
+  expect not tab.overflows_horizontally(css("html, .reveal, .version, .hearing"))
+  for phrase in 1..=4 {
+    moans = tab.bounding_boxes(css(".phrase:nth-child({phrase}) .mark:first-of-type .moan"))
+    expect moans.size == 7 and moans.all(box => box.x.is_near(moans[0].x, 2.0))
+  }
+}
