@@ -46,7 +46,7 @@ view Guide() {
     <strong>"one change belongs at stop 1"</strong>", one with two at stop 2, and so on."
   </p>
   <p>
-    "Listens are limited, so take notes. Some voices are higher, lower or quicker than others, but "
+    "Listens are limited, so sketch or take notes. Some voices are higher, lower or quicker than others, but "
     "that's never a change, and says nothing about the route."
   </p>
   <h3>"Hear the three changes, before and after"</h3>
@@ -68,6 +68,18 @@ view Guide() {
       </Sample>
     }
   </div>
+  <h3>"Sketch what you hear"</h3>
+  <p>
+    "Each card has a sketch, with a row for each phrase: its moan, its clicks, and whether it's sung "
+    "twice. Fill in the Elder's, even while she sings. For the others, "
+    <strong>"set only what changed"</strong>
+    ". A part with a dashed edge follows the Elder's sketch."
+  </p>
+  <p>
+    "Once the Elder's is complete, each sketch counts its changes, and the lines below the cards say "
+    "whether your route fits. They go by your sketches alone, so they're only as right as your ear. "
+    "The reveal then shows and plays what you misheard."
+  </p>
   if playback.is_sound_missing {
     <p role="alert" class="warning">"This browser wouldn't play any sound."</p>
   }

@@ -25,6 +25,13 @@ test "each example is what its words say, and costs no listen" {
   expect tab.texts(css(".listens"))[0] == "6 left"
 }
 
+test "the guide explains sketches" {
+  tab = open_crossing()
+  tab.click(role(:button, "How to play"))
+  expect tab.is_visible("Sketch what you hear")
+  expect tab.has_text(css(".guide"), "For the others, set only what changed. A part with a dashed")
+}
+
 test "closing the guide ends its example" {
   tab = open_crossing()
   tab.click(role(:button, "How to play"))
