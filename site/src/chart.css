@@ -1,7 +1,7 @@
 .chart {
   --grid: rgb(160 210 240 / 0.06);
   /* The chart takes the height that the rest of the page leaves. */
-  --rest: 38rem;
+  --rest: 39rem;
   position: relative;
   height: clamp(14.5rem, min(100dvh - var(--rest), 36vw), 27rem);
   overflow: hidden;
@@ -18,8 +18,8 @@
 
 .sea-lagoon { --water: #0b4a5c; --shallows: #5fe6d8; --land: #2c5f52; --shore: #e6d9a8; }
 .sea-strait { --water: #0e403f; --shallows: #8fd68a; --land: #34492e; --shore: #b9c98f; }
-.sea-deep { --rest: 40rem; --water: #10295a; --shallows: #6f9dff; --land: #33344f; --shore: #b0a8d0; }
-.sea-ice { --rest: 42rem; --water: #1b3d57; --shallows: #cdeeff; --land: #5b7f99; --shore: #f0faff; }
+.sea-deep { --rest: 42rem; --water: #10295a; --shallows: #6f9dff; --land: #33344f; --shore: #b0a8d0; }
+.sea-ice { --rest: 44rem; --water: #1b3d57; --shallows: #cdeeff; --land: #5b7f99; --shore: #f0faff; }
 
 .route { position: absolute; inset: 0; width: 100%; height: 100%; }
 
@@ -55,7 +55,7 @@
 
 .stop.taken { opacity: 0; }
 .stop.target { border: 2px solid #fff; background: rgb(255 255 255 / 0.15); opacity: 1; scale: 1.5; }
-.token { z-index: 2; width: clamp(3.75rem, 11cqw, 8.25rem); }
+.token { z-index: 2; width: clamp(3.75rem, min(11cqw, 42cqh), 8.25rem); }
 
 .name {
   position: absolute;

@@ -76,8 +76,8 @@ view Guide() {
     ". A part with a dashed edge follows the Elder's sketch."
   </p>
   <p>
-    "Once the Elder's is complete, each sketch counts its changes, and the lines below the cards say "
-    "whether your route fits. They go by your sketches alone, so they're only as right as your ear. "
+    "Once the Elder's is complete, each sketch counts its changes, and you're told which neighbors "
+    "on your route don't fit. That goes by your sketches alone, so it's only as right as your ear. "
     "The reveal then shows and plays what you misheard."
   </p>
   if playback.is_sound_missing {

@@ -67,6 +67,13 @@ test "a phrase that's sung twice can't be changed, and a failed check doesn't to
   expect tab.texts(css(".record")) == ["1 of 1 solved"]
 }
 
+test "on a desk, the lines and the stop buttons are in sight together" {
+  tab = open_tab(song_13)
+  tab.resize(1280, 800)
+  prompt = tab.bounding_box(css(".prompt"))
+  expect tab.bounding_boxes(css(".route-check, .stops")).all(box => box.y + box.height <= prompt.y)
+}
+
 fn cards(tab: BrowserTab) -> List<BoundingBox> { tab.bounding_boxes(css(".singer, .route-check")) }
 
 test "lines that come and go move no card, even at the foot of the page" {

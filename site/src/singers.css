@@ -1,3 +1,10 @@
+.pod { display: flex; flex-direction: column; gap: 0.75rem; }
+
+/* The check of the route goes under the chart, unless its lines would push the cards far down. */
+@media (width > 45rem) {
+  .pod { flex-direction: column-reverse; gap: 0.25rem; margin-top: -0.5rem; }
+}
+
 .singers {
   display: grid;
   grid-template-columns: repeat(auto-fit, minmax(9.5rem, 1fr));

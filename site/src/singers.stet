@@ -9,10 +9,12 @@ import ./sketching { RouteCheck, Sketch }
 import ./whale { Whale }
 
 pub view Singers() {
-  <ul class="singers" aria-label="The singers">
-    for whale in [Whale.elder] + game.round.singers() { <Card whale={whale}/> }
-  </ul>
-  <RouteCheck/>
+  <div class="pod">
+    <ul class="singers" aria-label="The singers">
+      for whale in [Whale.elder] + game.round.singers() { <Card whale={whale}/> }
+    </ul>
+    <RouteCheck/>
+  </div>
 }
 
 view Card(whale: Whale) {

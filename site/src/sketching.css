@@ -16,7 +16,7 @@
   gap: 0 0.3rem;
   width: auto;
   min-width: 0;
-  height: 2.125rem;
+  height: 2rem;
   margin: 0;
   padding: 0 1px;
   border: 1px dashed #4a6f8a;
@@ -39,7 +39,7 @@
 .twice input { width: 0.8125rem; height: 0.8125rem; margin: 0; }
 .twice input:not(:checked) { background: none; }
 
-/* It's below the cards and keeps room for all its lines, so that they too move nothing. */
+/* It keeps room for all of its lines, so that they too move nothing. */
 .route-check {
   --columns: 3;
   display: flex;
