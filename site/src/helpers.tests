@@ -80,7 +80,9 @@ pub fn sketch_song_13(tab: BrowserTab, first: Str = "Ember", second: Str = "Alba
   pick(tab, "Coral's phrase 3, moan", "rising whoop")
 }
 
-pub const elder_of_song_13: List<(Str, Str)> = [("falling cry", "1 click"), ("high trill", "2 clicks"), ("low growl", "2 clicks")]
+pub const elder_of_song_13: List<(Str, Str)> = [
+  ("falling cry", "1 click"), ("high trill", "2 clicks"), ("low growl", "2 clicks"),
+]
 
 // The count of changes on each of these whales' cards, or "" if it has none.
 pub fn counts(tab: BrowserTab, names: [Str]) -> List<Text> {

@@ -99,7 +99,9 @@ view Hearing(answer: Crossing, stop: Int) {
       <button
         class="small"
         aria-label="Compare {answer.route[stop].title}'s phrase {slip.phrase + 1}"
-        on.click={playback.play(heard_and_sung(answer, Cell { stop, phrase: slip.phrase }, slip.heard))}
+        on.click={playback.play(
+          heard_and_sung(answer, Cell { stop, phrase: slip.phrase }, slip.heard)
+        )}
       >
         <Icon name={icons.ear}/>"Compare"
       </button>

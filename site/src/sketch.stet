@@ -27,6 +27,11 @@ pub fn Sketches.new() -> Sketches {
 
 // Returns none if the moan or the clicks are blank.
 pub fn Parts.complete(self) -> Phrase? {
+  claim (result is none) == (@moan is none or @clicks is none)
+  claim if result is some(phrase) {
+    phrase.moan == @moan and phrase.clicks == @clicks and phrase.is_repeated == @is_repeated
+  }
+
   Phrase { moan: try @moan, clicks: try @clicks, is_repeated: @is_repeated }
 }
 
@@ -60,7 +65,8 @@ pub fn Sketches.is_sketched(self, sea: Sea, whale: Whale) -> Bool {
 
 // The whole song that's shown for a whale. Returns none if any of it is blank.
 pub fn Sketches.song(self, sea: Sea, whale: Whale) -> Song? {
-  claim (result is none) == any phrase in 0..sea.phrases { @shown(whale, phrase).complete() is none }
+  claim (result is none)
+    == any phrase in 0..sea.phrases { @shown(whale, phrase).complete() is none }
   claim if result is some(song) {
     song.size == sea.phrases and every at, phrase in song { @shown(whale, at).complete() == phrase }
   }

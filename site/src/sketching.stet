@@ -8,8 +8,8 @@ import ./whale { Whale }
 import ./wording { describe_clicks }
 
 pub view Sketch(whale: Whale) {
-  // A listen is too short to spend on scrolling. This waits a moment, or the second half of a double
-  // press on Listen would land on a part.
+  // A listen is too short to spend on scrolling. This waits a moment, or the second half of a
+  // double press on Listen would land on a part.
   task come_into_view {
     run while playback.is_paid_for and playback.singer == whale
 
