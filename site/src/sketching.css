@@ -63,5 +63,5 @@
 @media (width <= 45rem) { .route-check { --columns: 1; } }
 
 @media (pointer: coarse) {
-  .part { height: 2.5rem; }
+  .part { height: 2.75rem; }
 }

@@ -91,3 +91,17 @@ test "a listen brings its sketch onto the screen, but not under a second press" 
   wait(200ms)
   expect is_clear_of_the_prompt(tab, "Listen to The Elder") and is_clear_of_the_prompt(tab, elder)
 }
+
+test "all of a list's choices can be pressed, even when it opens from the middle of the screen" {
+  tab = open_on_a_phone()
+  part = "Coral's phrase 1, moan"
+  box = tab.bounding_box(part)
+  tab.scroll_by(css("html"), 0.0, box.y + box.height / 2.0 - 370.0)
+  expect tab.bounding_box(part).y.is_near(350.0, 2.0)
+  tab.tap(part)
+  wait(1s)
+  list = tab.bounding_box(css(".floating-panel"))
+  choices = tab.bounding_boxes(role(:option))
+  expect choices.size == 8 and list.y >= 0.0 and list.y + list.height <= 740.0
+  expect choices.all(it => it.y >= list.y and it.y + it.height <= list.y + list.height)
+}
