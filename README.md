@@ -5,12 +5,13 @@ repeats a phrase or drops a click. You hear the versions out of order, and work 
 The page synthesizes all of its sound.
 
 1. Listen to the Elder, who sings the original, and then to the others. Listens are limited, and
-   each card has room for notes. **How to play** has free examples of every sound.
+   each card has a sketch to tap in, and room for notes. **How to play** has free examples of
+   every sound.
 2. Drag each whale to a stop on the chart, or press a stop's number on its card. A song with one
    change belongs at stop 1, a song with two at stop 2, and so on.
-3. Press **Reveal**. The songs are drawn as aligned ribbons, with your notes, and each change is
-   played on its own, before and after. From then on you can hear any song, phrase or change as often
-   as you like, or copy a link that gives a friend the same puzzle.
+3. Press **Reveal**. The songs are drawn as aligned ribbons, with your notes and what you misheard,
+   and each change is played on its own, before and after. From then on you can hear any song, phrase
+   or change as often as you like, or copy a link that gives a friend the same puzzle.
 
 | Sea | Singers after the Elder | Phrases | Listens to each | Listens to the Elder |
 |-|-|-|-|-|
@@ -84,7 +85,10 @@ the code that passes a press on to the rules.
 | There's no picture of the sound until the reveal. | A round gives out its answer only once it's revealed, which needs a whale at every stop. Until then, its songs and route make no difference to its list of singers, its listens left or the moves that it allows. | That two puzzles with the same whales give the same markup and layout, move by move. |
 | The guess is judged fairly. | No whale is at two stops, and two that meet change places. The score is the number at their true stops. Any full round can be revealed. Unless it's practice, it's then counted, and is solved just when its score is perfect. | The buttons, dragging, and the words of the verdict. |
 | Each song counts once. | No puzzle adds to a sea's record twice, and a practice round never does. A puzzle that can still count has had no listen given back, however often it was given up. A sea remembers just the puzzles that were replaced after a listen or a reveal, and forgets none. | That all this lasts through saving, reloads and other tabs, that a game from before this rule opens, and that the page says which rounds are practice. |
-| The player's work is kept. | A round with a listen, a placed whale or a note isn't replaced until it's revealed or given up. The page gives one up only after a yes, and the logbook only if it's the puzzle that was named. No move erases a note, except by writing over it before the reveal. | That the yes was for that puzzle, and that a move goes to the puzzle that its tab shows, whatever another tab has done. That the reveal shows the notes, and that a damaged save brings its message. |
+| The player's work is kept. | A round with a listen, a placed whale, a note or a sketch isn't replaced until it's revealed or given up. The page gives one up only after a yes, and the logbook only if it's the puzzle that was named. No move erases a note, except by writing over it before the reveal. A sketch changes only by setting or clearing one part before the reveal, which changes nothing else in the game. A puzzle that replaces another starts with none. | That the yes was for that puzzle, and that a move goes to the puzzle that its tab shows, whatever another tab has done. That the reveal shows the notes, that a damaged save brings its message, that sketches last through saving and other tabs, and that a game from before them opens. |
+| Until the reveal, sketches tell you only what you put in. | What's shown of a part is the whale's own, or else the Elder's. Each count, each pair that fails and whether the route fits are just as "Sketches" says, worked out from the sketches and the player's route alone. | That the page passes in nothing else: two puzzles with the same sketches, right for only one, give the same markup. The words, the controls, and that they fit a phone. |
+| Right sketches lead to the true route. | If every sketch is its whale's song, each count is that whale's stop, the true route fits, and no other does. | |
+| The reveal lists just what was misheard. | A sketched whale's list has each complete phrase that's wrong, once and in order, and no other. It's called right just when all are complete and right. What's chosen to be played is the given phrase and then the true one, in that whale's voice. | That the rows show those lists, and that each button plays its own phrase. |
 | The reveal plays each change on its own. | The tour has every change once, in order. Each is the phrase as its singer learned it and as she left it, in her voice, and differs by that change alone. | That they're played, that the ribbons line up and show what was sung, and what the words say. |
 | The page makes its own sound. | The speaker asks the synthesizer for no other song or voice than it was given. | That the built page's output, echo included, has each whale's whole song, on time and without clipping, that nothing is cut short if the sound is held up, and that Hush fades it out. |
 | The page doesn't talk over a listen. | | That no live region gets words meanwhile, except a warning, and that the pressed button keeps its focus and stays enabled. |
@@ -96,7 +100,7 @@ encoders one by one, so it would miss a new one. Beyond it, there are only the t
 
 The scripts in test/ open the built site in Chromium. sound.mjs and held_up.mjs render the page's Web
 Audio offline and write down what they hear, so no test involves a real sound device. secrecy.mjs
-compares markup, and announcements.mjs watches the live regions.
+compares markup, announcements.mjs watches the live regions, and sketch_look.mjs reads a part's style.
 
 ## What it does where the brief is silent
 
@@ -108,26 +112,32 @@ compares markup, and announcements.mjs watches the live regions.
 - A listen is spent when it starts, even if you hush it or leave for another sea. None is spent if
   the browser refuses to play sound. If the device holds a song up, the page waits for it until
   you press Hush.
-- Each sea keeps its round, notes and record in the browser. A new song is offered after the reveal.
+- Each sea keeps its round, notes, sketches and record in the browser. A new song is offered after the reveal.
   A friend's link can bring one sooner, and asks before it replaces a round in which you've
-  listened, placed a whale or written a note.
+  listened, placed a whale, written a note or sketched.
+- A part that's set to the same as the Elder's is still set, so its whale is sketched, with "0 changes".
+- A moment after a listen starts, the page scrolls just far enough to show that whale's whole sketch.
+- The lines about the route are under the chart on a wide screen, and below the cards on a phone. Room
+  is kept for them, so they move nothing. They and the counts aren't announced to a screen reader.
 - A tab that's already open when the save is damaged keeps its game, and saves it again at the next
   move, so it shows no message.
 - A build from before practice rounds doesn't know of the remembered puzzles, so a move in a tab that
-  still runs one makes every sea forget them.
+  still runs one makes every sea forget them. A build from before sketches erases those in the same way.
 - The answer is in the browser's storage, so the limits bind only a player who wants them to.
 
 ## The code
 
 It's all in site/src, with each file's tests and styles beside it.
 
-- **Rules:** song, lineage, ear, crossing, round and logbook, with the tables in sea and whale.
+- **Rules:** song, lineage, ear, crossing, round, sketch, fit, mishearing and logbook, with the tables
+  in sea and whale.
 - **Sound:** rhythm and synth make the samples, speaker plays them, and excerpt says what to play.
 - **State:** game and playback.
-- **Views:** app, seas, chart, scenery, figure, singers, carrying, prompt, reveal, ribbon, help and
-  sharing. They draw what geography, alignment and wording work out.
+- **Views:** app, seas, chart, scenery, figure, singers, sketching, carrying, prompt, reveal, ribbon,
+  help and sharing. They draw what geography, alignment and wording work out.
 
-It uses Stet's look, icons, tabs, dialog and toasts, and extra/sortable's `dragging`. It leaves out
-the `Sortable` list, because stops are fixed places that may be empty, and filling one mustn't shift
+It uses Stet's look, icons, tabs, dialog, toasts and menus, and extra/sortable's `dragging`. It leaves
+out the `Sortable` list, because stops are fixed places that may be empty, and filling one mustn't shift
 the whales at the others. It also leaves out zoomable, since the chart always fits, and tooltips and
-shortcuts, since every action has a labeled button that the keyboard reaches.
+shortcuts, since every action has a labeled button that the keyboard reaches. A sketch isn't an
+extra/data_table, since it's a few rows of controls in a narrow card, with nothing to sort or filter.
