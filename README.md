@@ -112,10 +112,10 @@ compares markup, announcements.mjs watches the live regions, and sketch_look.mjs
 - A listen is spent when it starts, even if you hush it or leave for another sea. None is spent if
   the browser refuses to play sound. If the device holds a song up, the page waits for it until
   you press Hush.
-- Each sea keeps its round, notes, sketches and record in the browser. A new song is offered after the reveal.
-  A friend's link can bring one sooner, and asks before it replaces a round in which you've
+- Each sea keeps its round, notes, sketches and record in the browser. A new song is offered after
+  the reveal. A friend's link can bring one sooner, and asks before it replaces a round in which you've
   listened, placed a whale, written a note or sketched.
-- A part that's set to the same as the Elder's is still set, so its whale is sketched, with "0 changes".
+- A part that's set to the same as the Elder's isn't a change, but it does make its whale sketched.
 - A moment after a listen starts, the page scrolls just far enough to show that whale's whole sketch.
 - The lines about the route are under the chart on a wide screen, and below the cards on a phone. Room
   is kept for them, so they move nothing. They and the counts aren't announced to a screen reader.

@@ -3,7 +3,7 @@ import widgets/menus
 import ./fit
 import ./game
 import ./playback
-import ./song { Clicks, Moan, most_clicks }
+import ./song { Moan, most_clicks }
 import ./whale { Whale }
 import ./wording { describe_clicks }
 

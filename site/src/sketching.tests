@@ -116,6 +116,14 @@ test "a sketch can't be changed after the reveal, and neither a link nor a new s
   expect is_unsketched(tab)
 }
 
+// Song 69 has the same whales, so the box that was pressed is still on the page.
+test "a tick in a puzzle that another tab has replaced doesn't stay" {
+  (behind, other) = (open_tab(song_13), open_tab("/?sea=lagoon&song=69", browser: "other"))
+  behind.store(:local, "logbook", other.stored(:local, "logbook"), is_heard: false)
+  behind.click("Alba's phrase 1, twice")
+  expect sketch_of(behind, "Alba") == [blank, blank, blank]
+}
+
 // The page wrote this before it had sketches. The lagoon's song 13 has had a listen, a note and a
 // placed whale. The strait's song 13 was solved, and then replaced by song 1.
 const old_save: [u8] = embed "golden/save_before_sketches.json"
