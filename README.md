@@ -5,8 +5,8 @@ repeats a phrase or drops a click. You hear the versions out of order, and work 
 The page synthesizes all of its sound.
 
 1. Listen to the Elder, who sings the original, and then to the others. Listens are limited, and
-   each card has a sketch to tap in, and room for notes. **How to play** has free examples of
-   every sound.
+   each card has a sketch to tap in, and room for notes. **Pause** makes a whale wait while you catch
+   up. **How to play** has free examples of every sound.
 2. Drag each whale to a stop on the chart, or press a stop's number on its card. A song with one
    change belongs at stop 1, a song with two at stop 2, and so on.
 3. Press **Reveal**. The songs are drawn as aligned ribbons, with your notes and what you misheard,
@@ -62,12 +62,27 @@ has been measured, but not yet judged by a person's ear.
   the later must keep the earlier one's changes exactly and add just one, which isn't in a phrase that
   the earlier sings twice, and if it's to the clicks is one fewer. Each pair that fails gets a line, in
   route order. A full route of sketched whales in which none fails is said to fit. None of this moves a
-  whale, blocks Reveal or changes the score.
+  whale, blocks Reveal or changes the score. While a pair fails, the bottom bar shows the first line
+  wherever it would have said "Every whale has a stop."
 - **The reveal lists what was misheard.** A sketched whale's row has each complete phrase that differs
   from what it sang, with a button that plays the sketch's and then the true one in that whale's voice.
   If all are complete and right, it says so.
 - **A sketch is the player's work,** as a note is. It's saved, and a link asks before replacing it. It
   doesn't make a song practice. A new round starts with none, and a link carries none.
+
+## Pausing
+
+- **Only a listen can be paused,** and not the guide's examples or anything played at the reveal. After
+  Pause, the whale falls silent within two seconds, apart from the echo. The same button says Go on,
+  and the bar says who is waiting.
+- **Pausing never costs a listen, a moan or a click,** however often or long it's done. Go on works
+  with no listens left, and never begins partway through a moan.
+- **While a whale waits,** you can sketch, write notes and place whales, but nothing else plays, and a
+  screen reader is still given nothing to announce. Hush, Reveal, a reload or leaving the puzzle ends
+  the listen, which stays spent.
+- **A song that isn't paused sounds as it did** before there was a Pause.
+- **On a screen of 360 by 740 pixels,** the bar's buttons all fit, and it doesn't cover the singer's
+  sketch.
 
 ## The rules that it keeps
 
