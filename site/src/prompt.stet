@@ -1,7 +1,9 @@
 // The bar that says what's happening, or what to do next.
 import icons { Icon }
+import ./fit
 import ./game
 import ./playback
+import ./wording { describe_misfit }
 
 pub view Prompt() {
   <div class="prompt">
@@ -30,6 +32,8 @@ pub view Prompt() {
   </div>
 }
 
+live misfits = fit.misfits(game.voyage.sketches, game.round.sea(), game.round.guess)
+
 live advice = if playback.is_sound_missing {
   "This browser wouldn't play any sound, so no listen was spent. Try again, or try another one."
 } else if playback.caption is some(caption) {
@@ -42,6 +46,8 @@ live advice = if playback.is_sound_missing {
   "Hear the others, and drag each to a stop or press its number. One change is stop 1, two is stop 2…"
 } else if game.round.empty_stops() > 0 {
   "{game.round.empty_stops().with_noun("whale", "whales")} still to place."
+} else if @misfits.first() is some(misfit) {
+  describe_misfit(misfit)
 } else {
   "Every whale has a stop. Is that the way the song went?"
 }

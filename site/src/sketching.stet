@@ -5,7 +5,7 @@ import ./game
 import ./playback
 import ./song { Moan, most_clicks }
 import ./whale { Whale }
-import ./wording { describe_clicks }
+import ./wording { describe_clicks, describe_misfit }
 
 pub view Sketch(whale: Whale) {
   // A listen is too short to spend on scrolling. This waits a moment, or the second half of a
@@ -34,8 +34,7 @@ pub view RouteCheck() {
 
   <ul class="route-check" aria-label="Your route, by your sketches" style.--pairs={@sea.stops}>
     for misfit in fit.misfits(game.voyage.sketches, @sea, game.round.guess) {
-      earlier = if misfit.earlier == :elder { "the Elder" } else { misfit.earlier.title }
-      <li class="misfit">"By your sketches, {misfit.later.title} can't follow {earlier}."</li>
+      <li class="misfit">{describe_misfit(misfit)}</li>
     }
     if fit.fits(game.voyage.sketches, @sea, game.round.guess) {
       <li class="fits">"Your sketches fit this route."</li>

@@ -1,5 +1,6 @@
-// Songs and edits, put into words.
+// Songs, edits and routes, put into words.
 import ./crossing { Crossing }
+import ./fit { Misfit }
 import ./song { Phrase }
 
 pub fn describe_clicks(clicks: Int) -> Text {
@@ -22,6 +23,11 @@ pub fn describe_change(crossing: Crossing, stop: Int) -> Text {
   }
 
   "{crossing.route[stop].title} {deed}."
+}
+
+pub fn describe_misfit(misfit: Misfit) -> Text {
+  earlier = if misfit.earlier == :elder { "the Elder" } else { misfit.earlier.title }
+  "By your sketches, {misfit.later.title} can't follow {earlier}."
 }
 
 fn with_article(noun: Str) -> Text {
