@@ -17,6 +17,8 @@ pub FakeSpeaker is Speaker {
 
   fn play(self, _sounds: [Sound], _whale: Whale) {}
   fn is_sounding(self) -> Bool { false }
+  fn time_played(self) -> Duration { 0s }
+  fn stop_at(self, _time: Duration) {}
   fn hush(self) {}
 }
 
@@ -51,7 +53,7 @@ pub fn played() -> List<Text> {
   Speaker.play.calls.map(call => "{call.args.whale.title}: {spell(call.args.sounds)}")
 }
 
-fn spell(sounds: [Sound]) -> Text {
+pub fn spell(sounds: [Sound]) -> Text {
   sounds.map(sound => if sound is :moan(moan) { "{moan.name}" } else { "." }).join(" ")
 }
 

@@ -15,7 +15,17 @@ pub view Prompt() {
       if game.is_listening { {@advice} }
     </p>
 
-    // One button does both jobs, so that it keeps the keyboard's focus from one to the other.
+    // Each of these buttons does two jobs, so that it keeps the keyboard's focus from one to the
+    // other.
+    if playback.is_paid_for {
+      <button
+        class="pause"
+        on.click={if playback.is_waiting { playback.go_on() } else { playback.pause() }}
+      >
+        <Icon name={if playback.is_waiting { icons.play } else { icons.pause }}/>
+        if playback.is_waiting { "Go on" } else { "Pause" }
+      </button>
+    }
     if playback.is_playing or game.round.is_revealed {
       <button
         on.click={if playback.is_playing { playback.stop() } else { game.play_every_change() }}

@@ -12,6 +12,10 @@ pub port Speaker {
 
   // Whether any of what was last played is still to come.
   is_sounding() -> Bool
+
+  // How far it has got with that, and where it's to stop short. Both go by the sound's own clock.
+  time_played() -> Duration
+  stop_at(time: Duration)
   hush()
 }
 
@@ -20,8 +24,8 @@ pub data WebAudio {}
 // Whatever is connected to `water` is heard with its echo.
 data Ocean { context: AudioContext, water: GainNode }
 
-// `ends_at` is in seconds, by the context's own clock.
-data Playing { source: AudioBufferSourceNode, volume: GainNode, ends_at: F64 }
+// The times are in seconds, by the context's own clock.
+data Playing { source: AudioBufferSourceNode, volume: GainNode, began_at: F64, ends_at: F64 }
 
 var ocean: Ocean? = none
 var playing: Playing? = none
@@ -49,11 +53,24 @@ pub WebAudio is Speaker {
     volume = GainNode(context)
     source.connect(volume).connect(water)
     source.start()
-    speaker.playing = Playing { source, volume, ends_at: context.current_time + buffer.duration }
+    began_at = context.current_time
+    speaker.playing = Playing { source, volume, began_at, ends_at: began_at + buffer.duration }
   }
 
   fn is_sounding(self) -> Bool {
     speaker.playing is some(song) and song.source.context.current_time < song.ends_at
+  }
+
+  fn time_played(self) -> Duration {
+    Playing { source, began_at, .. } = speaker.playing else return 0s
+    Duration.from_float_seconds(source.context.current_time - began_at)
+      else panic("the context's clock is a number of seconds")
+  }
+
+  fn stop_at(self, time: Duration) {
+    edit current = speaker.playing else return
+    current.ends_at = current.began_at + time.float_seconds()
+    current.source.stop(current.ends_at)
   }
 
   // A song that was cut off at once would end with a pop, which could be taken for a click.

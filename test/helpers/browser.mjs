@@ -132,7 +132,7 @@ async function open_page(send, url, prepare) {
     },
     // The song may have ended by itself, on a slow machine.
     async hush() {
-      await run(() => document.querySelector(".prompt button:not(.primary)")?.click())
+      await run(() => document.querySelector(".prompt button:not(.primary, .pause)")?.click())
       await wait_until(is_quiet)
     },
   }

@@ -1,0 +1,219 @@
+// Pausing a listen. test/pausing.mjs hears the same from the real speaker.
+import test_tabs { BrowserTab, css, open_tab, role, wait }
+import ./helpers { advice, announced, pick, place_all, played, sketch_of, spell }
+import ./song { Sound }
+import ./speaker { Speaker }
+import ./synth
+import ./whale { Whale }
+
+with test_tabs, Speaker = TimedSpeaker {}
+
+// Its sound goes by the test's clock.
+data TimedSpeaker { began: Moment? = none, length: Duration = 0s }
+
+TimedSpeaker is Speaker {
+  fn wake(self) -> Speaker.wake { :ready }
+
+  fn play(edit self, sounds: [Sound], whale: Whale) {
+    if @is_sounding() { panic("two songs overlap") }
+    (@began, @length) = (Clock.now(), synth.time_to_sing(sounds, whale))
+  }
+
+  fn is_sounding(self) -> Bool { @time_played() < @length }
+  fn time_played(self) -> Duration { Clock.now() - (@began else return 0s) }
+  fn stop_at(edit self, time: Duration) { @length = time }
+  fn hush(edit self) { @length = 0s }
+}
+
+// As `played`, but each song ends where the speaker was told to stop. Empty ones are left out.
+fn sung() -> List<Text> {
+  var songs = List<Text>()
+  for index, call in Speaker.play.calls {
+    next = Speaker.play.calls.get(index + 1)?.start_index else Int.max_value()
+    stop = Speaker.stop_at.calls.last_where(it => call.start_index < it.start_index < next)
+    (sounds, whale) = (call.args.sounds, call.args.whale)
+    count = synth.starting_times(sounds, whale).count(start => start < (stop?.args.time else 1m))
+    if count > 0 { songs.push("{whale.title}: {spell(sounds[..count])}") }
+  }
+
+  songs
+}
+
+const song_13 = "/?sea=lagoon&song=13"
+
+fn pause_after_the_first_phrase(tab: BrowserTab) {
+  tab.click("Listen to The Elder")
+  wait(1700ms)
+  tab.click("Pause")
+}
+
+// A fake's clock moves only between waits, so one long wait would hold its sound up.
+fn hear_out(tab: BrowserTab) {
+  for _ in 0..30 {
+    if not tab.is_visible("Hush") { break }
+    wait(1s)
+  }
+
+  expect not tab.is_visible("Hush")
+}
+
+fn listen(tab: BrowserTab, name: Str) {
+  tab.click("Listen to {name}")
+  hear_out(tab)
+}
+
+fn buttons(tab: BrowserTab) -> List<Text> { tab.texts(css(".prompt button")) }
+fn listens(tab: BrowserTab) -> List<Text> { tab.texts(css(".listens")) }
+
+test "a whale waits for as long as it takes, and goes on for no listen" {
+  tab = open_tab(song_13)
+  pause_after_the_first_phrase(tab)
+  wait(each(1m, 24h))
+  expect sung() == ["The Elder: fall ."] and advice(tab) == "The Elder is waiting…"
+  expect listens(tab)[0] == "5 left" and buttons(tab) == ["Go on", "Hush", "Reveal"]
+  tab.click("Go on")
+  expect advice(tab) == "The Elder is singing…" and buttons(tab) == ["Pause", "Hush", "Reveal"]
+  hear_out(tab)
+  expect sung() == ["The Elder: fall .", "The Elder: trill . . growl . ."]
+  expect listens(tab)[0] == "5 left" and buttons(tab) == ["Reveal"]
+}
+
+test "work that's done in a pause is kept, nothing is announced, and the button keeps the focus" {
+  tab = open_tab(song_13)
+  tab.click("Listen to The Elder")
+  always(
+    () => announced(tab).is_empty(),
+    () => {
+      wait(1700ms)
+      tab.press_in("Pause", "enter")
+      expect tab.is_focused("Go on")
+      pick(tab, "The Elder's phrase 1, moan", "falling cry")
+      pick(tab, "The Elder's phrase 1, clicks", "1 click")
+      wait(3s)
+      tab.press_in("Go on", "enter")
+      wait(1900ms)
+      expect tab.is_focused("Pause")
+      tab.press("space")
+      expect tab.is_focused("Go on")
+      tab.type("Notes on Alba", "two trills")
+      tab.click("Put Ember at stop 1")
+      wait(3s)
+      tab.click("Go on")
+      wait(1750ms)
+    },
+  )
+
+  hear_out(tab)
+  expect sung() == ["The Elder: fall .", "The Elder: trill . .", "The Elder: growl . ."]
+  expect sketch_of(tab, "The Elder")[0] == "falling cry*, 1 click*"
+  expect tab.value("Notes on Alba") == "two trills"
+  expect tab.attribute("Put Ember at stop 1", "aria-pressed") == "true"
+  expect announced(tab) == ["2 whales still to place."]
+}
+
+test "nothing else plays while a whale waits, and Hush ends her listen" {
+  tab = open_tab(song_13)
+  pause_after_the_first_phrase(tab)
+  for name in ["Alba", "The Elder"] { tab.press_in("Listen to {name}", "enter") }
+  tab.click(role(:button, "How to play"))
+  tab.press_in("level hum", "enter")
+  tab.click("Back to the sea")
+  expect played().size == 1 and listens(tab) == ["5 left", "4 left", "4 left", "4 left"]
+  expect advice(tab) == "The Elder is waiting…"
+  tab.click("Hush")
+  expect buttons(tab) == ["Reveal"]
+
+  listen(tab, "The Elder")
+  expect sung() == ["The Elder: fall .", "The Elder: fall . trill . . growl . ."]
+  expect listens(tab)[0] == "4 left"
+  tab.click(role(:button, "How to play"))
+  tab.click("level hum")
+  expect sung()[2..] == ["The Elder: hum"] and buttons(tab) == ["Hush", "Reveal"]
+}
+
+test "a reload or a visit to another sea ends a paused listen, which stays spent" {
+  tab = open_tab(song_13)
+  pause_after_the_first_phrase(tab)
+  tab.reload()
+  wait(10s)
+  expect played().size == 1 and buttons(tab) == ["Reveal"] and listens(tab)[0] == "5 left"
+  pause_after_the_first_phrase(tab)
+  tab.click(css(".title", text: "Kelp Strait"))
+  tab.click(css(".title", text: "Lantern Lagoon"))
+  wait(10s)
+  expect played().size == 2 and buttons(tab) == ["Reveal"] and listens(tab)[0] == "4 left"
+}
+
+test "Reveal ends a paused listen, and its changes can't be paused" {
+  tab = open_tab(song_13)
+  place_all(tab, ["Ember", "Alba", "Coral"])
+  pause_after_the_first_phrase(tab)
+  tab.click("Reveal")
+  always(() => buttons(tab).size == 1, () => hear_out(tab))
+  expect sung() == [
+    "The Elder: fall .",
+    "Ember: trill . .",
+    "Ember: trill .",
+    "Alba: trill .",
+    "Alba: trill . trill .",
+    "Coral: growl . .",
+    "Coral: rise . .",
+  ]
+  tab.click("Play Alba's whole song")
+  expect buttons(tab) == ["Hush"]
+}
+
+test "a pause in the middle of a moan waits for its clicks, and one in the last phrase still waits" {
+  tab = open_tab(song_13)
+  tab.click("Listen to The Elder")
+  for time in [800ms, 800ms, 800ms] {
+    wait(time)
+    tab.click("Pause")
+    wait(5s)
+    expect advice(tab) == "The Elder is waiting…"
+    tab.click("Go on")
+  }
+
+  expect sung() == ["The Elder: fall .", "The Elder: trill . .", "The Elder: growl . ."]
+  expect buttons(tab) == ["Reveal"] and listens(tab)[0] == "5 left"
+}
+
+test "a listen that's ended just after Go on never goes on" {
+  tab = open_tab(song_13)
+  place_all(tab, ["Ember", "Alba", "Coral"])
+  tab.click("Listen to The Elder")
+  wait(800ms)
+  tab.click("Pause")
+  tab.click("Go on")
+  tab.click(each("Hush", "Reveal", css(".title", text: "Kelp Strait")))
+  hear_out(tab)
+  wait(1m)
+  expect played().count(song => song.starts_with("The Elder")) == 1
+}
+
+// Each gives the time until the next press, which is under two seconds.
+type Gaps = List<u8> where it.size <= 12
+
+test "however Pause and Go on are pressed, the whole song is sung once" (gaps: Gaps) {
+  set_time_limit(120s)
+  tab = open_tab(song_13)
+  tab.click("Listen to The Elder")
+  tab.click("Hush")
+  tab.click("Listen to Alba")
+  for gap in gaps {
+    wait(20ms * (gap % 100))
+    if tab.is_visible("Hush") { tab.click(css(".pause")) }
+  }
+
+  if tab.is_visible("Go on") { tab.click("Go on") }
+  hear_out(tab)
+  pieces = sung()[1..].map(song => song.replace("Alba: ", ""))
+  expect pieces.join(" ") == "fall . trill . trill . growl . ."
+  expect pieces.all(piece => not piece.starts_with("."))
+  expect listens(tab) == ["5 left", "3 left", "4 left", "4 left"]
+}
+
+test "a song that isn't paused is played in one piece" {
+  listen(open_tab(song_13), "The Elder")
+  expect played() == ["The Elder: fall . trill . . growl . ."] and Speaker.stop_at.calls.is_empty()
+}
