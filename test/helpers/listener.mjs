@@ -36,7 +36,11 @@ export function transcribe(samples) {
 }
 
 function name_moan(moan) {
-  const hertz = Array.from({ length: 38 }, (_, step) => hertz_at(moan, 0.1 + 0.02 * step))
+  const readings = Array.from({ length: 38 }, (_, step) => hertz_at(moan, 0.1 + 0.02 * step))
+
+  // Where a moan passes a fifth below the last one's echo, one reading may be an octave too low.
+  const has_slipped = at => [at - 1, at + 1].every(near => Math.abs(readings[near] / readings[at] - 2) < 0.2)
+  const hertz = readings.map((reading, at) => (has_slipped(at) ? 2 * reading : reading))
   const pitches = hertz.map(it => 12 * Math.log2(it / hertz[0]))
   const strokes = swings(pitches, 2)
   const rattles = swings(decibels(moan).slice(10, -10), 4)
