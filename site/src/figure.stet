@@ -13,7 +13,7 @@ const flipper = "M22 6C18 16 9 26 -5 30C-3 22 3 12 10 5Z"
 
 pub view Figure(whale: Whale) {
   <svg class="figure" viewBox="-62 -32 124 64" aria-hidden="true" style.color={whale.color}>
-    if playback.singer == whale {
+    if playback.singer == whale and not playback.is_waiting {
       for ring in 0..3 {
         <circle class="ring" cx="44" r="44" style.animation-delay="{ring * 600}ms"/>
       }

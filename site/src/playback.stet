@@ -20,7 +20,10 @@ var held_back: List<Sound>? = none
 pub live is_playing = play.running or @is_paid_for
 pub live is_waiting = @held_back is not none and not go_on.running
 pub live singer = @current?.voice
-pub live caption = @current.map(it => if @is_waiting { "{it.voice.title} is waiting…" } else { it.caption })
+
+pub live caption =
+  @current.map(it => if @is_waiting { "{it.voice.title} is waiting…" } else { it.caption })
+
 pub live is_paid_for = @current?.is_paid_for == true
 
 // Returns whether this browser will make a sound.

@@ -92,6 +92,45 @@ test "a listen brings its sketch onto the screen, but not under a second press" 
   expect is_clear_of_the_prompt(tab, "Listen to The Elder") and is_clear_of_the_prompt(tab, elder)
 }
 
+// Coral's level hum has its click until 4.9 seconds, and her trill begins at 5.3.
+test "the last listen can be paused, with the bar's buttons and the whole sketch in sight" {
+  set_time_limit(120s)
+  tab = open_on_a_phone()
+  for name in ["The Elder", "Coral"] { listen(tab, name) }
+  reveal_box = tab.bounding_box("Reveal")
+  tab.tap("Listen to Coral")
+  wait(5100ms)
+  singing = tab.bounding_boxes(css(".prompt, .prompt button, .part"))
+  Speaker.time_played.answer_next(5100ms)
+  tab.tap("Pause")
+  wait(1m)
+  expect advice(tab) == "Coral is waiting…" and tab.texts(css(".listens"))[3] == "0 left"
+  expect tab.bounding_boxes(css(".prompt, .prompt button, .part")) == singing
+  expect is_clear_of_the_prompt(tab, coral) and not tab.overflows_horizontally(css("html, .prompt"))
+  boxes = [css(".prompt p"), "Go on", "Hush", "Reveal"].map(target => tab.bounding_box(target))
+  expect boxes.all(
+    box => box.x >= 0.0 and box.x + box.width <= 360.0 and box.y + box.height <= 740.0
+  )
+  expect every at in 1..4 { boxes[at - 1].x + boxes[at - 1].width <= boxes[at].x }
+  expect boxes[1..].all(box => box.width >= 44.0 and box.height >= 44.0)
+  expect (boxes[3].x, boxes[3].width) == (reveal_box.x, reveal_box.width)
+  tab.tap("Go on")
+  wait_for_quiet(tab)
+  expect played()[3..] == ["Coral: trill fall . . fall . ."]
+}
+
+test "a whale that waits has no rings, and the keyboard reaches Pause without moving her sketch" {
+  tab = open_on_a_phone()
+  tab.tap("Listen to The Elder")
+  wait(1s)
+  expect tab.count(css(".ring")) > 0
+  elder = css("[aria-label='Sketch of The Elder']")
+  before = tab.bounding_box(elder)
+  tab.press_in("Pause", "enter")
+  expect advice(tab) == "The Elder is waiting…" and tab.count(css(".ring")) == 0
+  expect tab.bounding_box(elder) == before and is_clear_of_the_prompt(tab, elder)
+}
+
 test "all of a list's choices can be pressed, even when it opens from the middle of the screen" {
   tab = open_on_a_phone()
   part = "Coral's phrase 1, moan"
