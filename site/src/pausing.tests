@@ -191,6 +191,25 @@ test "a listen that's ended just after Go on never goes on" {
   expect played().count(song => song.starts_with("The Elder")) == 1
 }
 
+test "if the sound won't start again, the page says so and the whale goes on waiting" {
+  tab = open_tab(song_13)
+  pause_after_the_first_phrase(tab)
+  Speaker.wake.answer_next(each(:unavailable, :timed_out))
+  tab.click("Go on")
+  wait(5s)
+  expect announced(tab) == ["The sound wouldn't start. Try again."] and played().size == 1
+  if each(true, false) {
+    tab.click("Go on")
+    expect advice(tab) == "The Elder is singing…" and announced(tab).is_empty()
+    hear_out(tab)
+    expect sung() == ["The Elder: fall .", "The Elder: trill . . growl . ."]
+  } else {
+    tab.click("Hush")
+  }
+
+  expect advice(tab).starts_with("Hear the others") and listens(tab)[0] == "5 left"
+}
+
 // Each gives the time until the next press, which is under two seconds.
 type Gaps = List<u8> where it.size <= 12
 

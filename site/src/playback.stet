@@ -16,6 +16,9 @@ pub var is_sound_missing = false
 var given: List<Sound> = []
 var held_back: List<Sound>? = none
 
+// The last press of Go on failed, since the browser wouldn't make a sound.
+pub var is_stuck = false
+
 // A listen is still playing while its whale waits.
 pub live is_playing = play.running or @is_paid_for
 pub live is_waiting = @held_back is not none and not go_on.running
@@ -69,6 +72,13 @@ pub fn pause() {
 pub action go_on() {
   skip if running
 
+  // The device may have gone to sleep during a long pause. If it won't wake, she goes on waiting.
+  @is_stuck = false
+  if await Speaker.wake() is not :ready {
+    @is_stuck = true
+    return
+  }
+
   await let_speaker_finish()
   (some(excerpt), some(rest)) = (@current, @held_back.take()) else return
   if not rest.is_empty() { await sing(excerpt, rest) }
@@ -104,5 +114,6 @@ fn fall_silent() {
   Speaker.hush()
   @current = none
   @held_back = none
+  @is_stuck = false
   @playhead = none
 }

@@ -6,13 +6,15 @@ import ./playback
 import ./wording { describe_misfit }
 
 pub view Prompt() {
+  live is_announced = not game.is_listening or playback.is_stuck
+
   <div class="prompt">
     // A screen reader mustn't talk over a listen, so meanwhile the words are outside the status.
-    <p class.warning={playback.is_sound_missing}>
+    <p class.warning={playback.is_sound_missing or playback.is_stuck}>
       <span role="status">
-        if not game.is_listening { {@advice} }
+        if @is_announced { {@advice} }
       </span>
-      if game.is_listening { {@advice} }
+      if not @is_announced { {@advice} }
     </p>
 
     // Each of these buttons does two jobs, so that it keeps the keyboard's focus from one to the
@@ -46,6 +48,8 @@ live misfits = fit.misfits(game.voyage.sketches, game.round.sea(), game.round.gu
 
 live advice = if playback.is_sound_missing {
   "This browser wouldn't play any sound, so no listen was spent. Try again, or try another one."
+} else if playback.is_stuck {
+  "The sound wouldn't start. Try again."
 } else if playback.caption is some(caption) {
   caption
 } else if game.round.is_revealed {
