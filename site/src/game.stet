@@ -44,6 +44,13 @@ task hush_between_crossings {
   playback.stop()
 }
 
+// A reveal in another tab lets a song finish, but it ends a listen that's paused.
+task stop_waiting_at_the_reveal {
+  run while @round.is_revealed and playback.is_waiting
+
+  playback.stop()
+}
+
 // Makes a move in the crossing that this tab shows. Another tab may have left that sea, or replaced
 // its puzzle, before this one has heard. Returns none if the puzzle has gone.
 fn make_move<R: Owned>(move: pure fn(edit Logbook) -> R) -> R? {

@@ -32,6 +32,12 @@ test "the guide explains sketches" {
   expect tab.has_text(css(".guide"), "For the others, set only what changed. A part with a dashed")
 }
 
+test "the guide explains pausing" {
+  tab = open_crossing()
+  tab.click(role(:button, "How to play"))
+  expect tab.has_text(css(".guide"), "press Pause. The whale finishes her phrase, and waits until")
+}
+
 test "closing the guide ends its example" {
   tab = open_crossing()
   tab.click(role(:button, "How to play"))

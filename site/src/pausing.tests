@@ -163,6 +163,18 @@ test "Reveal ends a paused listen, and its changes can't be paused" {
   expect buttons(tab) == ["Hush"]
 }
 
+test "a reveal in another tab ends a paused listen, and takes Pause from one that's being sung" {
+  (tab, other) = (open_tab(song_13), open_tab("/"))
+  place_all(other, ["Ember", "Alba", "Coral"])
+  pause_after_the_first_phrase(tab)
+  is_waiting = each(true, false)
+  wait(1s)
+  if not is_waiting { tab.click("Go on") }
+  other.click("Reveal")
+  wait(100ms)
+  expect buttons(tab) == [if is_waiting { "Every change" } else { "Hush" }]
+}
+
 test "a pause in the middle of a moan waits for its clicks, and one in the last phrase still waits" {
   tab = open_tab(song_13)
   tab.click("Listen to The Elder")

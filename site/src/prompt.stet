@@ -19,7 +19,7 @@ pub view Prompt() {
 
     // Each of these buttons does two jobs, so that it keeps the keyboard's focus from one to the
     // other.
-    if playback.is_paid_for {
+    if playback.is_paid_for and not game.round.is_revealed {
       <button
         class="pause"
         on.click={if playback.is_waiting { playback.go_on() } else { playback.pause() }}
