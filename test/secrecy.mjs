@@ -45,6 +45,9 @@ async function play(page, guess, { original, changes }) {
   for (const name of ["The Elder", ...guess]) {
     await page.begin_listen(name)
     seen.push([`${name}'s song`, await page.run(markup)])
+    await page.run(() => document.querySelector(".pause").click())
+    await page.wait_until(() => document.querySelector(".pause").textContent === "Go on")
+    seen.push([`${name}'s pause`, await page.run(markup)])
     await page.hush()
     seen.push([`the end of ${name}'s song`, await page.run(markup)])
   }
