@@ -106,6 +106,7 @@ the code that passes a press on to the rules.
 | The reveal lists just what was misheard. | A sketched whale's list has each complete phrase that's wrong, once and in order, and no other. It's called right just when all are complete and right. What's chosen to be played is the given phrase and then the true one, in that whale's voice. | That the rows show those lists, and that each button plays its own phrase. |
 | The reveal plays each change on its own. | The tour has every change once, in order. Each is the phrase as its singer learned it and as she left it, in her voice, and differs by that change alone. | That they're played, that the ribbons line up and show what was sung, and what the words say. |
 | The page makes its own sound. | The speaker asks the synthesizer for no other song or voice than it was given. | That the built page's output, echo included, has each whale's whole song, on time and without clipping, that nothing is cut short if the sound is held up, and that Hush fades it out. |
+| Pausing costs nothing, and gives nothing twice. | What's kept for Go on is the song's whole ending from a moan on, and none of it has begun by the time that the speaker reports. The break is chosen just before the first such moan. | That the speaker stops there, in a silence and within two seconds, in every voice. That the pieces add up to the song however the button is pressed, that no listen is spent, and that an unpaused song is played in one piece. What ends a paused listen, and that the bar fits a phone. |
 | The page doesn't talk over a listen. | | That no live region gets words meanwhile, except a warning, and that the pressed button keeps its focus and stays enabled. |
 
 A round's seed is enough to make its answer again, and a link has to carry it. So package.stet says
@@ -113,9 +114,10 @@ which modules may read a seed, make a puzzle, play on with a copy of a round or 
 and `stet check` refuses a view that tries. The modules that it lists are trusted, and it names json's
 encoders one by one, so it would miss a new one. Beyond it, there are only the tests above.
 
-The scripts in test/ open the built site in Chromium. sound.mjs and held_up.mjs render the page's Web
-Audio offline and write down what they hear, so no test involves a real sound device. secrecy.mjs
-compares markup, announcements.mjs watches the live regions, and sketch_look.mjs reads a part's style.
+The scripts in test/ open the built site in Chromium. sound.mjs, held_up.mjs and pausing.mjs render the
+page's Web Audio offline and write down what they hear, so no test involves a real sound device.
+secrecy.mjs compares markup, announcements.mjs watches the live regions, and sketch_look.mjs reads a
+part's style.
 
 ## What it does where the brief is silent
 
@@ -133,7 +135,14 @@ compares markup, announcements.mjs watches the live regions, and sketch_look.mjs
 - A part that's set to the same as the Elder's isn't a change, but it does make its whale sketched.
 - A moment after a listen starts, the page scrolls just far enough to show that whale's whole sketch.
 - The lines about the route are under the chart on a wide screen, and below the cards on a phone. Room
-  is kept for them, so they move nothing. They and the counts aren't announced to a screen reader.
+  is kept for them, so they move nothing. They and the counts aren't announced to a screen reader,
+  except for the line that's in the bar.
+- At Pause, the button and the bar change at once, and the whale finishes the moan that she's in and its
+  clicks. A phrase that's sung twice can be paused between its copies. Nothing is sung again, since that
+  would be a free replay. After a pause in her last phrase she still waits, and Go on ends the listen.
+- If the browser won't make a sound at Go on, the bar says so, and the whale goes on waiting.
+- Go on doesn't scroll the page. While a sketch's list is open, a press on Pause only closes that list.
+- A reveal in another tab ends a paused listen. One that's being sung plays on, with no Pause.
 - A tab that's already open when the save is damaged keeps its game, and saves it again at the next
   move, so it shows no message.
 - A build from before practice rounds doesn't know of the remembered puzzles, so a move in a tab that
@@ -146,7 +155,8 @@ It's all in site/src, with each file's tests and styles beside it.
 
 - **Rules:** song, lineage, ear, crossing, round, sketch, fit, mishearing and logbook, with the tables
   in sea and whale.
-- **Sound:** rhythm and synth make the samples, speaker plays them, and excerpt says what to play.
+- **Sound:** rhythm and synth make the samples, speaker plays them, excerpt says what to play, and
+  breath says where a pause falls.
 - **State:** game and playback.
 - **Views:** app, seas, chart, scenery, figure, singers, sketching, carrying, prompt, reveal, ribbon,
   help and sharing. They draw what geography, alignment and wording work out.
