@@ -106,7 +106,7 @@ the code that passes a press on to the rules.
 | The reveal lists just what was misheard. | A sketched whale's list has each complete phrase that's wrong, once and in order, and no other. It's called right just when all are complete and right. What's chosen to be played is the given phrase and then the true one, in that whale's voice. | That the rows show those lists, and that each button plays its own phrase. |
 | The reveal plays each change on its own. | The tour has every change once, in order. Each is the phrase as its singer learned it and as she left it, in her voice, and differs by that change alone. | That they're played, that the ribbons line up and show what was sung, and what the words say. |
 | The page makes its own sound. | The speaker asks the synthesizer for no other song or voice than it was given. | That the built page's output, echo included, has each whale's whole song, on time and without clipping, that nothing is cut short if the sound is held up, and that Hush fades it out. |
-| Pausing costs nothing, and gives nothing twice. | What's kept for Go on is the song's whole ending from a moan on, and none of it has begun by the time that the speaker reports. The break is chosen just before the first such moan. | That the speaker stops there, in a silence and within two seconds, in every voice. That the pieces add up to the song however the button is pressed, that no listen is spent, and that an unpaused song is played in one piece. What ends a paused listen, and that the bar fits a phone. |
+| Pausing costs nothing, and gives nothing twice. | What's kept for Go on is the song's whole ending from a moan on, and none of it has begun by the time that the speaker reports. The break is chosen just before the first moan that's still more than 50 ms away. | That the speaker stops there, in a silence and within two seconds, in every voice. That the pieces add up to the song however the button is pressed, that no listen is spent, and that an unpaused song is played in one piece. What ends a paused listen, and that the bar fits a phone. |
 | The page doesn't talk over a listen. | | That no live region gets words meanwhile, except a warning, and that the pressed button keeps its focus and stays enabled. |
 
 A round's seed is enough to make its answer again, and a link has to carry it. So package.stet says

@@ -76,17 +76,17 @@ view Guide() {
     ". A part with a dashed edge follows the Elder's sketch."
   </p>
   <p>
+    "Once the Elder's is complete, each sketch counts its changes, and you're told which neighbors "
+    "on your route don't fit. That goes by your sketches alone, so it's only as right as your ear. "
+    "The reveal then shows and plays what you misheard."
+  </p>
+  <p>
     "If you fall behind, press "
     <strong>"Pause"</strong>
     ". The whale finishes her phrase, and waits "
     "until you press "
     <strong>"Go on"</strong>
     ". That costs no listen, so pause as often as you like."
-  </p>
-  <p>
-    "Once the Elder's is complete, each sketch counts its changes, and you're told which neighbors "
-    "on your route don't fit. That goes by your sketches alone, so it's only as right as your ear. "
-    "The reveal then shows and plays what you misheard."
   </p>
   if playback.is_sound_missing {
     <p role="alert" class="warning">"This browser wouldn't play any sound."</p>
