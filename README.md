@@ -86,30 +86,33 @@ has been measured, but not yet judged by a person's ear.
 
 ## The rules that it keeps
 
-The proofs are about values: songs as lists of phrases, rounds, the logbook, and what's chosen to be
-played. They stop at the samples and the screen. All that's heard or drawn is only tested, and so is
-the code that passes a press on to the rules.
+The proofs cover the game's rules: what's in each song, what each move does to the game, and what's
+chosen to be played. All that's heard, drawn or saved is only tested. So is the code that passes a
+press or a link on to the rules, and that acts on their answer.
+
+A *puzzle* is one song's crossing of one sea, and a *round* is one try at it.
 
 | Rule | Proved | Only tested, or checked as it runs |
 |-|-|-|
-| Neighboring versions differ by exactly one edit. | For every puzzle, as a list of phrases. A phrase's sounds are its moan and its clicks, once or twice. | That each moan and click can be recognized in every voice, by its shape alone. |
-| No later edit undoes or hides an earlier one. | Whatever a singer changed stays as she left it, so a song's changes from the original add up to its stop. An edit is accepted just when the rules allow it. | |
-| The true order is the only one that fits. | No other order has each version one edit from the last, even if an edit may run backward. | Each new puzzle is also solved from its bare sounds as it's made, and is refused unless it has that one solution. It's proved that no seed skips that check. The solver is tested, and so is that making a puzzle always succeeds. |
-| A voice gives no hint of its place. | The list of singers is the same, whatever route they're in. | Each voice is at each stop about equally often, whatever the voices before it, the song's first moan, the kind of change that it makes, or who is first in another sea. |
-| Replays are limited, and the original comes first. | No round has more listens than its sea allows, or begins with another whale. After the Elder, no listen that's left is refused until the reveal. The logbook gives that whale's own version, and counts it. Listens come back only when a puzzle is replaced. | That the page plays only what a listen gave, and that a reload or other tabs bring no more. |
-| There's no picture of the sound until the reveal. | A round gives out its answer only once it's revealed, which needs a whale at every stop. Until then, its songs and route make no difference to its list of singers, its listens left or the moves that it allows. | That two puzzles with the same whales give the same markup and layout, move by move. |
-| The guess is judged fairly. | No whale is at two stops, and two that meet change places. The score is the number at their true stops. Any full round can be revealed. Unless it's practice, it's then counted, and is solved just when its score is perfect. | The buttons, dragging, and the words of the verdict. |
+| Neighboring versions differ by exactly one edit. | In every puzzle, each singer alters one moan, repeats one phrase or drops one click, and changes nothing else. | That each moan and click can be recognized in every voice, by its shape alone. |
+| No later edit undoes or hides an earlier one. | Whatever a singer changed stays as she left it, so the song at stop 2 has two changes from the original, and so on. An edit is accepted just when the rules allow it. | |
+| The true order is the only one that fits. | Starting from the original, no other order has each version one edit from the last, even if an edit may run backward. | Each new puzzle is also solved from its bare sounds as it's made, and is refused unless it has that one solution. It's proved that no puzzle skips that check. The solver is tested, and so is that making a puzzle always succeeds. |
+| A voice gives no hint of its place. | The singers are listed in the same order, whatever their order on the route. | Each voice is at each stop about equally often, whatever the voices before it, the song's first moan, the kind of change that it makes, or who is first in another sea. |
+| Replays are limited, and the original comes first. | No round has more listens than its sea allows, or begins with another whale. Once the Elder is heard, any listen that's left can be used until the reveal. Each gives that whale's own version, and is counted. Listens come back only when a puzzle is replaced. | That the page plays only what a listen gave, and that a reload or other tabs bring no more. |
+| There's no picture of the sound until the reveal. | A round gives out its answer only once it's revealed, which needs a whale at every stop. Until then, the answer makes no difference to the list of singers, the listens left or the moves that are allowed. | That two puzzles with the same whales give the same markup and layout, move by move. |
+| The guess is judged fairly. | No whale is at two stops, and one that's moved to a taken stop changes places with the whale there. The score is the number at their true stops. Any full round can be revealed. Unless it's practice, it's then counted, and is solved just when its score is perfect. | The buttons, dragging, and the words of the verdict. |
 | Each song counts once. | No puzzle adds to a sea's record twice, and a practice round never does. A puzzle that can still count has had no listen given back, however often it was given up. A sea remembers just the puzzles that were replaced after a listen or a reveal, and forgets none. | That all this lasts through saving, reloads and other tabs, that a game from before this rule opens, and that the page says which rounds are practice. |
-| The player's work is kept. | A round with a listen, a placed whale, a note or a sketch isn't replaced until it's revealed or given up. The page gives one up only after a yes, and the logbook only if it's the puzzle that was named. No move erases a note, except by writing over it before the reveal. A sketch changes only by setting or clearing one part before the reveal, which changes nothing else in the game. A puzzle that replaces another starts with none. | That the yes was for that puzzle, and that a move goes to the puzzle that its tab shows, whatever another tab has done. That the reveal shows the notes, that a damaged save brings its message, that sketches last through saving and other tabs, and that a game from before them opens. |
+| A round that you've begun isn't replaced unless you agree. | A round with a listen, a placed whale, a note or a sketch isn't replaced until it's revealed or given up. Only the puzzle that's named is given up. The page's step for giving up comes only after a yes. | That the yes was for that puzzle, and that a link replaces such a round in no other way. That a link to the puzzle you're on keeps what you've put into it. |
+| Notes and sketches are kept. | Listening, placing, sketching, revealing and changing seas erase no note. A sketch changes only when you set or clear one part, which changes nothing else in the game. Neither can be edited after the reveal, and a new puzzle starts with none. | That a move goes to the puzzle that its tab shows, whatever another tab has done. That the reveal shows the notes, that a damaged save brings its message, that sketches last through saving and other tabs, and that a game from before them opens. |
 | Until the reveal, sketches tell you only what you put in. | What's shown of a part is the whale's own, or else the Elder's. Each count, each pair that fails and whether the route fits are just as "Sketches" says, worked out from the sketches and the player's route alone. | That the page passes in nothing else: two puzzles with the same sketches, right for only one, give the same markup. The words, the controls, and that they fit a phone. |
 | Right sketches lead to the true route. | If every sketch is its whale's song, each count is that whale's stop, the true route fits, and no other does. | |
-| The reveal lists just what was misheard. | A sketched whale's list has each complete phrase that's wrong, once and in order, and no other. It's called right just when all are complete and right. What's chosen to be played is the given phrase and then the true one, in that whale's voice. | That the rows show those lists, and that each button plays its own phrase. |
-| The reveal plays each change on its own. | The tour has every change once, in order. Each is the phrase as its singer learned it and as she left it, in her voice, and differs by that change alone. | That they're played, that the ribbons line up and show what was sung, and what the words say. |
-| The page makes its own sound. | The speaker asks the synthesizer for no other song or voice than it was given. | That the built page's output, echo included, has each whale's whole song, on time and without clipping, that nothing is cut short if the sound is held up, and that Hush fades it out. |
-| Pausing costs nothing, and gives nothing twice. | What's kept for Go on is the song's whole ending from a moan on, and none of it has begun by the time that the speaker reports. The break is chosen just before the first moan that's still more than 50 ms away. | That the speaker stops there, in a silence and within two seconds, in every voice. That the pieces add up to the song however the button is pressed, that no listen is spent, and that an unpaused song is played in one piece. What ends a paused listen, and that the bar fits a phone. |
+| The reveal lists just what was misheard. | A sketched whale's list has each complete phrase that's wrong, once and in order, and no other. A sketch is called right just when all its phrases are complete and right. A comparison is the sketched phrase and then the true one, in that whale's voice. | That the rows show those lists, and that each button plays its own phrase. |
+| The reveal plays each change on its own. | The list to be played has every change once, in order. Each is the phrase as its singer learned it and as she left it, in her voice, and differs by that change alone. | That they're played, that the ribbons line up and show what was sung, and what the words say. |
+| The page makes its own sound. | The synthesizer is asked for no song or voice but the one that's to be played. | That the built page's output, echo included, has each whale's whole song, on time and without clipping, that nothing is cut short if the sound is held up, and that Hush fades it out. |
+| Pausing costs nothing, and gives nothing twice. | Only where the break falls. By the song's timetable, it's just before a moan that hasn't begun, and no later than the first one that's over 50 ms away. What's left is the song's whole ending, from that moan on. | That the timetable matches the sound, and that the sound stops at the break, in a silence and within two seconds, in every voice. That Go on plays what was left, so the pieces add up to the song however the button is pressed, that no listen is spent, and that an unpaused song is played in one piece. What ends a paused listen, and that the bar fits a phone. |
 | The page doesn't talk over a listen. | | That no live region gets words meanwhile, except a warning, and that the pressed button keeps its focus and stays enabled. |
 
-A round's seed is enough to make its answer again, and a link has to carry it. So package.stet says
+A puzzle's seed, the song number in a link, is enough to make its answer again. So package.stet says
 which modules may read a seed, make a puzzle, play on with a copy of a round or read the saved game,
 and `stet check` refuses a view that tries. The modules that it lists are trusted, and it names json's
 encoders one by one, so it would miss a new one. Beyond it, there are only the tests above.
