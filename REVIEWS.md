@@ -1,5 +1,56 @@
 # Reviews
 
+## 2027-01-09, of add9b80
+
+Two bugs, one of which breaks sharing, and no lost work or wrong score. This review looked where the
+one below didn't, and that one's bug and questions are still open. All of it was tried on the released
+page in headless Chromium, with no real phone, loudspeaker or screen reader.
+
+### Bug 1: "Challenge a friend" copies a link that no friend can open
+
+- **Input.** Open `/?sea=lagoon&song=13`, place Ember, Alba, Coral, and press Reveal. Press Challenge a
+  friend, and paste anywhere. A note after New song will do.
+- **Right answer.** A whole address, as in `https://SITE/?sea=lagoon&song=13`. README.md says that you
+  can "copy a link that gives a friend the same puzzle".
+- **What it did.** It said "Link copied. It opens this song, with the answer hidden.", and the clipboard
+  held just `/?sea=lagoon&song=13`. That names no site, so in a message or an address bar it doesn't lead
+  to the game. Served from a folder, it copied `/a/b/?sea=lagoon&song=13`. If the browser refuses the
+  clipboard, the message shows the same partial link. The test of this button checks only how the link
+  ends, so it passes.
+
+### Bug 2, small: on a phone, half of the Long Ice's whales can't be dragged to the chart
+
+- **Input.** Open `/?sea=ice&song=77` at 360 by 740, by touch. Scroll to Ember's card, rest a finger on
+  her picture until she lifts, carry her to the top of the screen, and hold her there.
+- **Right answer.** She can be brought to a stop. README.md says "Drag each whale to a stop on the
+  chart", and the bar says "drag each to a stop or press its number".
+- **What it did.** After three seconds the page hadn't scrolled, and letting go placed nothing. Her
+  picture is about 1,040 pixels below the chart, so the two are never on one screen. Fathom and Gale
+  fail in the same way. The numbered buttons work.
+
+### For the owner to decide
+
+1. **Should the reveal stop scrolling once the player scrolls?** In the Long Ice at 360 by 740, its
+   changes play for 28 seconds. Each time I scrolled back to the verdict and New song, the page was
+   pulled down again, about every two seconds. Hush stops that, and the changes too.
+2. **Should a swipe that starts on a whale in the chart move her?** On a phone, a quick swipe up from
+   Alba, as if to scroll, took her off the route. There's no undo, and her old stop isn't shown.
+3. **Should all seven moans be in sight on a phone that's held sideways?** At 740 by 360, a blank part's
+   list opens at its end and shows three. The other four need a scroll as well as the two presses.
+
+### What else was tried, and held
+
+- **The reveal,** in 160 rounds, 40 in each sea, against a separate model: one edit between neighbors,
+  just one order that fits, the verdict, each row's stop and sentence, and the ribbons' marks, bands and
+  alignment. 220 whole songs were played from its rows, and each one's samples were read back rightly.
+- **History.** Back and Forward, with and without the browser's page cache, after another tab or a link
+  had changed the game. No old note or tick came back. Also leaving the page in the middle of a song.
+- **Presses.** Sketching at six presses a second by touch and mouse, taps on the corners of the chart's
+  whales, the wheel during a drag, Enter held on Listen, and a list left open while another tab reveals.
+  Double presses on On to Kelp Strait, Back to the sea, Keep mine and Open it, at five screen sizes.
+- **Settings.** Widths from 320 to 1,400 with no sideways scroll, a light theme, forced colors, blocked
+  storage, and the site in a folder, opened by a link with extra fields.
+
 ## 2027-01-09, of d431e54
 
 One small bug, and no lost work or wrong answer. All of it was tried on the built page in headless
