@@ -14,7 +14,8 @@ test "a copied link gives a friend the same songs, with the answer hidden" {
   tab.click("Reveal")
   tab.click("Hush")
   tab.click("Challenge a friend")
-  expect (tab.copied() else "").ends_with(link)
+  copied = tab.copied() else ""
+  expect copied.starts_with("http") and copied.ends_with(link)
 
   friend = open_tab(link, browser: "friend")
   expect names(friend) == ["The Elder", "Alba", "Coral", "Ember"]

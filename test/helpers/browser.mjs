@@ -9,7 +9,8 @@ import { setTimeout as sleep } from "node:timers/promises"
 
 const content_types = { ".html": "text/html", ".js": "text/javascript", ".svg": "image/svg+xml" }
 
-// Calls `work` with a function that opens a page, and stops all that it started afterward.
+// Calls `work` with a function that opens a page, and stops all that it started afterward. An address
+// may name any site and folder, and the game is served there, with no request leaving the machine.
 export async function with_browser(work) {
   const program = find_chromium()
   const server = await serve(process.env.SITE)
@@ -18,10 +19,12 @@ export async function with_browser(work) {
   if (process.env.STET_NO_BROWSER_SANDBOX) flags.push("--no-sandbox")
   const chromium = spawn(program, flags, { stdio: ["ignore", "ignore", "ignore", "pipe", "pipe"] })
   const exited = once(chromium, "exit")
-  const send = connect(chromium)
+  const site = `http://127.0.0.1:${server.address().port}`
+  const send = connect(chromium, ({ method, params, sessionId }) => {
+    if (method === "Fetch.requestPaused") answer_as_host(send, site, params, sessionId).catch(() => {})
+  })
   try {
-    const site = `http://127.0.0.1:${server.address().port}`
-    await work((address, prepare) => open_page(send, site + address, prepare))
+    await work((address, prepare) => open_page(send, site, address, prepare))
   } finally {
     send("Browser.close").catch(() => {})
     await exited
@@ -53,8 +56,21 @@ async function serve(folder) {
   return server
 }
 
+// Answers a request to another site with the built site's file, whichever folder it's asked for in.
+async function answer_as_host(send, site, { requestId, request }, sessionId) {
+  const [file] = new URL(request.url).pathname.match(/(\/assets)?\/[^/]*$/)
+  const response = await fetch(site + file)
+  const answer = {
+    requestId,
+    responseCode: response.status,
+    responseHeaders: [{ name: "content-type", value: response.headers.get("content-type") }],
+    body: Buffer.from(await response.arrayBuffer()).toString("base64"),
+  }
+  await send("Fetch.fulfillRequest", answer, sessionId)
+}
+
 // Speaks the DevTools protocol, in which each message is JSON followed by a zero byte.
-function connect(chromium) {
+function connect(chromium, on_event) {
   const waiting = new Map()
   let last_id = 0
   let unread = ""
@@ -63,6 +79,7 @@ function connect(chromium) {
     pieces[0] = unread + pieces[0]
     unread = pieces.pop()
     for (const reply of pieces.map(piece => JSON.parse(piece))) {
+      if (reply.method) on_event(reply)
       waiting.get(reply.id)?.(reply)
       waiting.delete(reply.id)
     }
@@ -81,11 +98,13 @@ function connect(chromium) {
 }
 
 // Each page has storage of its own. `prepare` runs in it before any of the site's code.
-async function open_page(send, url, prepare) {
+async function open_page(send, site, address, prepare) {
+  const url = new URL(address, site)
   const { browserContextId } = await send("Target.createBrowserContext")
   const { targetId } = await send("Target.createTarget", { url: "about:blank", browserContextId })
   const { sessionId } = await send("Target.attachToTarget", { targetId, flatten: true })
   await send("Page.enable", {}, sessionId)
+  if (url.origin !== site) await send("Fetch.enable", {}, sessionId)
   await send("Page.addScriptToEvaluateOnNewDocument", { source: `(${prepare})()` }, sessionId)
   await send("Page.navigate", { url }, sessionId)
 
