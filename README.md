@@ -47,6 +47,14 @@ has been measured, but not yet judged by a person's ear.
   brings it back. And the browser's storage has no lock, so if two tabs save within a few milliseconds,
   one move may be lost.
 
+## Links
+
+- **A copied link is the whole address:** the site, its folder if it has one, then the sea and the song.
+  It opens the same puzzle in a browser that has never seen the game, and carries none of your work. If
+  the browser won't copy it, the message gives that same address.
+- If the game was opened by its file's name, as in `/song/index.html`, the link keeps the name, since
+  some hosts serve nothing at the folder itself.
+
 ## Sketches
 
 - **Every whale has a sketch** of the sea's phrases, in words and numbers. A phrase has three parts:
@@ -110,6 +118,7 @@ A *puzzle* is one song's crossing of one sea, and a *round* is one try at it.
 | The reveal plays each change on its own. | The list to be played has every change once, in order. Each is the phrase as its singer learned it and as she left it, in her voice, and differs by that change alone. | That they're played, that the ribbons line up and show what was sung, and what the words say. |
 | The page makes its own sound. | The synthesizer is asked for no song or voice but the one that's to be played. | That the built page's output, echo included, has each whale's whole song, on time and without clipping, that nothing is cut short if the sound is held up, and that Hush fades it out. |
 | Pausing costs nothing, and gives nothing twice. | Only where the break falls. By the song's timetable, it's just before a moan that hasn't begun, and no later than the first one that's over 50 ms away. What's left is the song's whole ending, from that moan on. | That the timetable matches the sound, and that the sound stops at the break, in a silence and within two seconds, in every voice. That Go on plays what was left, so the pieces add up to the song however the button is pressed, that no listen is spent, and that an unpaused song is played in one piece. What ends a paused listen, and that the bar fits a phone. |
+| A link gives a friend the same puzzle. | | That the copied text is the whole address, at the top of a site or in a folder, and that a fresh browser opens it with none of your work. |
 | The page doesn't talk over a listen. | | That no live region gets words meanwhile, except a warning, and that the pressed button keeps its focus and stays enabled. |
 
 A puzzle's seed, the song number in a link, is enough to make its answer again. So package.stet says
@@ -119,8 +128,8 @@ encoders one by one, so it would miss a new one. Beyond it, there are only the t
 
 The scripts in test/ open the built site in Chromium. sound.mjs, held_up.mjs and pausing.mjs render the
 page's Web Audio offline and write down what they hear, so no test involves a real sound device.
-secrecy.mjs compares markup, announcements.mjs watches the live regions, and sketch_look.mjs reads a
-part's style.
+secrecy.mjs compares markup, announcements.mjs watches the live regions, sketch_look.mjs reads a
+part's style, and links.mjs serves the game at other addresses, with a stand-in for the clipboard.
 
 ## What it does where the brief is silent
 

@@ -1,4 +1,5 @@
 // Links such as ?sea=strait&song=1234, which give a friend the same crossing.
+import browser
 import icons { Icon }
 import router
 import widgets/dialog
@@ -12,8 +13,8 @@ pub view ShareButton() {
 }
 
 fn copy_link() {
-  address = Window.address()
-  link = "{address.cut('#').0.cut('?').0}?sea={game.round.sea().name}&song={game.round.seed()}"
+  here = window.location
+  link = "{here.origin}{here.pathname}?sea={game.round.sea().name}&song={game.round.seed()}"
   if await Clipboard.write(link) {
     toasts.show("Link copied. It opens this song, with the answer hidden.", kind: :success)
   } else {
