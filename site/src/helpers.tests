@@ -37,6 +37,44 @@ pub fn open_crossing(sea: Sea = :lagoon, seed: Seed = 13, browser: Str = "tab") 
   tab
 }
 
+pub const song_77 = "/?sea=ice&song=77"
+
+pub fn open_on_a_phone() -> BrowserTab {
+  tab = open_blank_tab()
+  tab.add_touch_screen()
+  tab.resize(360, 740)
+  tab.visit(song_77)
+  tab
+}
+
+pub type Pointer = finger | mouse
+
+// A place in the window, whatever is there.
+pub data Point { x: F64, y: F64 }
+
+pub fn middle_of(tab: BrowserTab, target: Str) -> Point {
+  box = tab.bounding_box(target)
+  Point { x: box.x + box.width / 2.0, y: box.y + box.height / 2.0 }
+}
+
+// How far down the page is scrolled.
+pub fn scrolled(tab: BrowserTab) -> F64 { -tab.bounding_box(css("html")).y }
+
+pub fn Pointer.down(self, tab: BrowserTab, at: Point) {
+  if self == :finger { return tab.finger_down(css("html"), at.x, at.y + scrolled(tab)) }
+  tab.point_at(css("html"), at.x, at.y + scrolled(tab))
+  tab.pointer_down()
+}
+
+pub fn Pointer.up(self, tab: BrowserTab) {
+  if self == :finger { tab.finger_up() } else { tab.pointer_up() }
+}
+
+pub fn Pointer.press(self, tab: BrowserTab, at: Point) {
+  @down(tab, at)
+  @up(tab)
+}
+
 pub fn wait_for_quiet(tab: BrowserTab) {
   expect becomes_true(90s, () => not tab.is_visible("Hush"))
 }

@@ -9,9 +9,9 @@ import ./whale { Whale }
 with test_tabs, Speaker = TimedSpeaker {}
 
 // Its sound goes by the test's clock.
-data TimedSpeaker { began: Moment? = none, length: Duration = 0s }
+pub data TimedSpeaker { began: Moment? = none, length: Duration = 0s }
 
-TimedSpeaker is Speaker {
+pub TimedSpeaker is Speaker {
   fn wake(self) -> Speaker.wake { :ready }
 
   fn play(edit self, sounds: [Sound], whale: Whale) {
@@ -26,7 +26,7 @@ TimedSpeaker is Speaker {
 }
 
 // As `played`, but each song ends where the speaker was told to stop. Empty ones are left out.
-fn sung() -> List<Text> {
+pub fn sung() -> List<Text> {
   var songs = List<Text>()
   for index, call in Speaker.play.calls {
     next = Speaker.play.calls.get(index + 1)?.start_index else Int.max_value()
@@ -48,7 +48,7 @@ fn pause_after_the_first_phrase(tab: BrowserTab) {
 }
 
 // A fake's clock moves only between waits, so one long wait would hold its sound up.
-fn hear_out(tab: BrowserTab) {
+pub fn hear_out(tab: BrowserTab) {
   for _ in 0..30 {
     if not tab.is_visible("Hush") { break }
     wait(1s)
@@ -63,7 +63,7 @@ fn listen(tab: BrowserTab, name: Str) {
 }
 
 fn buttons(tab: BrowserTab) -> List<Text> { tab.texts(css(".prompt button")) }
-fn listens(tab: BrowserTab) -> List<Text> { tab.texts(css(".listens")) }
+pub fn listens(tab: BrowserTab) -> List<Text> { tab.texts(css(".listens")) }
 
 test "a whale waits for as long as it takes, and goes on for no listen" {
   tab = open_tab(song_13)

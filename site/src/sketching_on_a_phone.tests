@@ -1,7 +1,7 @@
 // Sketching a song as it's sung, on a small screen.
-import test_tabs { BrowserTab, css, open_blank_tab, role, wait }
+import test_tabs { BrowserTab, css, role, wait }
 import ./helpers {
-  FakeSpeaker, advice, announced, counts, listen, place_all, played, sketch_of, sketch_the_elder,
+  FakeSpeaker, advice, announced, counts, listen, open_on_a_phone, place_all, played, sketch_of, sketch_the_elder,
   wait_for_quiet,
 }
 import ./speaker { Speaker }
@@ -9,14 +9,6 @@ import ./speaker { Speaker }
 with test_tabs, Speaker = FakeSpeaker {}
 
 const coral = css("[aria-label='Sketch of Coral']")
-
-fn open_on_a_phone() -> BrowserTab {
-  tab = open_blank_tab()
-  tab.add_touch_screen()
-  tab.resize(360, 740)
-  tab.visit("/?sea=ice&song=77")
-  tab
-}
 
 fn is_clear_of_the_prompt(tab: BrowserTab, target: Str) -> Bool {
   box = tab.bounding_box(target)
