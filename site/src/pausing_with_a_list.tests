@@ -1,4 +1,5 @@
 // Pressing Pause while one of a sketch's lists is open, or has just closed.
+import random
 import test_tabs { BrowserTab, css, open_tab, role, wait }
 import ./helpers {
   Point, Pointer, advice, is_unsketched, middle_of, open_on_a_phone, played, song_77,
@@ -77,4 +78,56 @@ test "both halves of a double press on Pause count, though the first closes a li
   tab.double_click(css("html"))
   hear_out(tab)
   expect sung() == ["The Elder: rise . .", "The Elder: dip . . arch . fall . ."]
+}
+
+// It's tried from each card's last row, wherever on the screen that can be.
+test "wherever a list opens, a press on any part of Pause works, and sets nothing" {
+  set_time_limit(120s)
+  (pointer, width, height) = each(
+    (Pointer.finger, 360, 740),
+    (Pointer.finger, 740, 360),
+    (Pointer.mouse, 1280, 800),
+    (Pointer.mouse, 1900, 1400),
+  )
+  tab = listen_for_a_second(pointer)
+  tab.resize(width, height)
+  var rng = random.new(width)
+  for step in 0..16 {
+    name = ["The Elder", "Alba", "Brine", "Coral", "Ember", "Fathom", "Gale"][rng.below(7)]
+    part = "{name}'s phrase 4, {if step % 3 == 0 { "clicks" } else { "moan" }}"
+    goal = 40.0 + F64(height - 160) * F64(step) / 15.0
+    tab.scroll_by(css("html"), 0.0, middle_of(tab, part).y - goal)
+    tab.press_in(part, "enter")
+    expect is_list_open(tab)
+
+    (was_waiting, pause) = (tab.is_visible("Go on"), tab.bounding_box(css(".pause")))
+    list = tab.bounding_box(css(".floating-panel"))
+    expect list.y >= 0.0 and not list.overlaps(pause)
+    pointer.press(tab, Point {
+      x: pause.x + pause.width * (0.1 + 0.8 * rng.float()),
+      y: pause.y + pause.height * (0.1 + 0.8 * rng.float()),
+    })
+
+    expect tab.is_visible("Go on") != was_waiting and not is_list_open(tab) and is_unsketched(tab)
+  }
+
+  hear_out(tab)
+  expect sung().map(song => song.replace("The Elder: ", "")).join(" ")
+    == "rise . . dip . . arch . fall . ."
+  expect listens(tab)[0] == "3 left"
+}
+
+test "a list that made way for Pause has every choice in sight, and stays put when the song ends" {
+  tab = listen_for_a_second(:finger)
+  part = "Coral's phrase 1, moan"
+  tab.scroll_by(css("html"), 0.0, middle_of(tab, part).y - 350.0)
+  open_list(tab, :finger, part)
+  wait(500ms)
+  (choices, pause) = (tab.bounding_boxes(role(:option)), tab.bounding_box("Pause"))
+  expect choices.size == 8 and choices.all(it => it.y >= 0.0 and it.y + it.height <= pause.y)
+  place = middle_of(tab, "Pause")
+  hear_out(tab)
+  expect tab.bounding_boxes(role(:option)) == choices
+  Pointer.finger.press(tab, place)
+  expect not is_list_open(tab) and is_unsketched(tab)
 }

@@ -134,6 +134,8 @@ async function open_page(send, site, address, prepare) {
     run,
     wait_until,
     click,
+    // Sends a command of the DevTools protocol to this page.
+    send: (method, params) => send(method, params, sessionId),
     is_quiet: () => run(is_quiet),
     // Picks a moan or a count of clicks for one part of a sketch.
     async pick(part, choice) {
