@@ -85,6 +85,8 @@ has been measured, but not yet judged by a person's ear.
   and the bar says who is waiting.
 - **Pausing never costs a listen, a moan or a click,** however often or long it's done. Go on works
   with no listens left, and never begins partway through a moan.
+- **No press on Pause or Go on is lost,** even while a sketch's list is open or has just closed. It also
+  closes the list, and sets nothing. A press anywhere else outside an open list only closes it.
 - **While a whale waits,** you can sketch, write notes and place whales, but nothing else plays, and a
   screen reader is still given nothing to announce. Hush, Reveal, a reload or leaving the puzzle ends
   the listen, which stays spent.
@@ -117,7 +119,7 @@ A *puzzle* is one song's crossing of one sea, and a *round* is one try at it.
 | The reveal lists just what was misheard. | A sketched whale's list has each complete phrase that's wrong, once and in order, and no other. A sketch is called right just when all its phrases are complete and right. A comparison is the sketched phrase and then the true one, in that whale's voice. | That the rows show those lists, and that each button plays its own phrase. |
 | The reveal plays each change on its own. | The list to be played has every change once, in order. Each is the phrase as its singer learned it and as she left it, in her voice, and differs by that change alone. | That they're played, that the ribbons line up and show what was sung, and what the words say. |
 | The page makes its own sound. | The synthesizer is asked for no song or voice but the one that's to be played. | That the built page's output, echo included, has each whale's whole song, on time and without clipping, that nothing is cut short if the sound is held up, and that Hush fades it out. |
-| Pausing costs nothing, and gives nothing twice. | Only where the break falls. By the song's timetable, it's just before a moan that hasn't begun, and no later than the first one that's over 50 ms away. What's left is the song's whole ending, from that moan on. | That the timetable matches the sound, and that the sound stops at the break, in a silence and within two seconds, in every voice. That Go on plays what was left, so the pieces add up to the song however the button is pressed, that no listen is spent, and that an unpaused song is played in one piece. What ends a paused listen, and that the bar fits a phone. |
+| Pausing costs nothing, and gives nothing twice. | Only where the break falls. By the song's timetable, it's just before a moan that hasn't begun, and no later than the first one that's over 50 ms away. What's left is the song's whole ending, from that moan on. | That the timetable matches the sound, and that the sound stops at the break, in a silence and within two seconds, in every voice. That Go on plays what was left, so the pieces add up to the song however the button is pressed, that no listen is spent, and that an unpaused song is played in one piece. That every press counts, whatever a list is doing. What ends a paused listen, and that the bar fits a phone. |
 | A link gives a friend the same puzzle. | | That the copied text is the whole address, at the top of a site or in a folder, and that a fresh browser opens it with none of your work. |
 | The page doesn't talk over a listen. | | That no live region gets words meanwhile, except a warning, and that the pressed button keeps its focus and stays enabled. |
 
@@ -129,7 +131,8 @@ encoders one by one, so it would miss a new one. Beyond it, there are only the t
 The scripts in test/ open the built site in Chromium. sound.mjs, held_up.mjs and pausing.mjs render the
 page's Web Audio offline and write down what they hear, so no test involves a real sound device.
 secrecy.mjs compares markup, announcements.mjs watches the live regions, sketch_look.mjs reads a
-part's style, and links.mjs serves the game at other addresses, with a stand-in for the clipboard.
+part's style, quick_presses.mjs makes double and triple presses, and links.mjs serves the game at other
+addresses, with a stand-in for the clipboard.
 
 ## What it does where the brief is silent
 
@@ -153,7 +156,8 @@ part's style, and links.mjs serves the game at other addresses, with a stand-in 
   clicks. A phrase that's sung twice can be paused between its copies. Nothing is sung again, since that
   would be a free replay. After a pause in her last phrase she still waits, and Go on ends the listen.
 - If the browser won't make a sound at Go on, the bar says so, and the whale goes on waiting.
-- Go on doesn't scroll the page. While a sketch's list is open, a press on Pause only closes that list.
+- Go on doesn't scroll the page.
+- During a listen, a sketch's list that would reach down to Pause is moved up, and may cover its own part.
 - A reveal in another tab ends a paused listen. One that's being sung plays on, with no Pause.
 - A tab that's already open when the save is damaged keeps its game, and saves it again at the next
   move, so it shows no message.

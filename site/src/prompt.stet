@@ -1,5 +1,6 @@
 // The bar that says what's happening, or what to do next.
 import icons { Icon }
+import widgets/menus
 import ./fit
 import ./game
 import ./playback
@@ -20,10 +21,8 @@ pub view Prompt() {
     // Each of these buttons does two jobs, so that it keeps the keyboard's focus from one to the
     // other.
     if playback.is_paid_for and not game.round.is_revealed {
-      <button
-        class="pause"
-        on.click={if playback.is_waiting { playback.go_on() } else { playback.pause() }}
-      >
+      // A press counts even if it comes hard on one that has opened or closed a sketch's list.
+      <button class="pause" data-allow-double-press="" on.click={pause_or_go_on()}>
         <Icon name={if playback.is_waiting { icons.play } else { icons.pause }}/>
         if playback.is_waiting { "Go on" } else { "Pause" }
       </button>
@@ -42,6 +41,11 @@ pub view Prompt() {
       </button>
     }
   </div>
+}
+
+fn pause_or_go_on() {
+  menus.close_menu()
+  if playback.is_waiting { playback.go_on() } else { playback.pause() }
 }
 
 live misfits = fit.misfits(game.voyage.sketches, game.round.sea(), game.round.guess)

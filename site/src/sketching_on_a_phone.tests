@@ -1,8 +1,8 @@
 // Sketching a song as it's sung, on a small screen.
 import test_tabs { BrowserTab, css, role, wait }
 import ./helpers {
-  FakeSpeaker, advice, announced, counts, listen, open_on_a_phone, place_all, played, sketch_of, sketch_the_elder,
-  wait_for_quiet,
+  FakeSpeaker, advice, announced, counts, listen, open_on_a_phone, place_all, played, sketch_of,
+  sketch_the_elder, wait_for_quiet,
 }
 import ./speaker { Speaker }
 
