@@ -6,7 +6,7 @@ with test_tabs, Speaker = FakeSpeaker {}
 
 const alba_card = css(".singer:nth-child(2) .handle")
 
-fn token(name: Str) -> Text { css(".token[aria-label^='{name} at'] .handle") }
+pub fn token(name: Str) -> Text { css(".token[aria-label^='{name} at'] .handle") }
 
 // Lets the whales finish swimming to their stops first.
 fn move(tab: BrowserTab, from: Str, to: Str) {

@@ -38,6 +38,7 @@ pub fn open_crossing(sea: Sea = :lagoon, seed: Seed = 13, browser: Str = "tab") 
 }
 
 pub const song_77 = "/?sea=ice&song=77"
+pub const route_of_song_77 = ["Gale", "Alba", "Fathom", "Ember", "Brine", "Coral"]
 
 pub fn open_on_a_phone() -> BrowserTab {
   tab = open_blank_tab()
@@ -66,6 +67,11 @@ pub fn Pointer.down(self, tab: BrowserTab, at: Point) {
   tab.pointer_down()
 }
 
+pub fn Pointer.move_to(self, tab: BrowserTab, to: Point) {
+  (x, y) = (to.x, to.y + scrolled(tab))
+  if self == :finger { tab.finger_move(css("html"), x, y) } else { tab.point_at(css("html"), x, y) }
+}
+
 pub fn Pointer.up(self, tab: BrowserTab) {
   if self == :finger { tab.finger_up() } else { tab.pointer_up() }
 }
@@ -73,6 +79,16 @@ pub fn Pointer.up(self, tab: BrowserTab) {
 pub fn Pointer.press(self, tab: BrowserTab, at: Point) {
   @down(tab, at)
   @up(tab)
+}
+
+pub fn swipe(tab: BrowserTab, from: Point, right: F64, down: F64) {
+  Pointer.finger.down(tab, from)
+  Pointer.finger.move_to(tab, Point { x: from.x + right, y: from.y + down })
+  Pointer.finger.up(tab)
+}
+
+pub fn scroll_page_to(tab: BrowserTab, top: F64) {
+  tab.scroll_by(css("html"), 0.0, top - scrolled(tab))
 }
 
 pub fn wait_for_quiet(tab: BrowserTab) {

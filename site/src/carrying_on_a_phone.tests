@@ -1,0 +1,51 @@
+// Where dragging and scrolling meet, in the Long Ice's song 77.
+import test_tabs { BrowserTab, css, wait }
+import ./carrying { token }
+import ./helpers {
+  FakeSpeaker, Point, Pointer, middle_of, on_chart, open_on_a_phone, place_all, route_of_song_77,
+  scroll_page_to, scrolled, swipe,
+}
+import ./speaker { Speaker }
+
+with test_tabs, Speaker = FakeSpeaker {}
+
+fn with_every_whale_placed() -> BrowserTab {
+  tab = open_on_a_phone()
+  place_all(tab, route_of_song_77)
+  scroll_page_to(tab, 0.0)
+  wait(1s)
+  tab
+}
+
+// The whales on the chart, in order, after the Elder.
+fn route(tab: BrowserTab) -> Text { on_chart(tab)[1..].map(it => Text(it.cut(' ').0)).join(" ") }
+
+// A finger rests on her, and a mouse moves off at once.
+fn lift(tab: BrowserTab, pointer: Pointer, target: Str) {
+  at = middle_of(tab, target)
+  pointer.down(tab, at)
+  if pointer == :finger {
+    wait(600ms)
+  } else {
+    pointer.move_to(tab, Point { ..at, x: at.x + 10.0 })
+  }
+
+  expect tab.count(css(".carried")) == 1
+}
+
+test "a swipe that starts on a whale in the chart scrolls the page, and moves no whale" {
+  tab = with_every_whale_placed()
+  swipe(tab, middle_of(tab, token("Alba")), 0.0, -220.0)
+  expect route(tab) == "Gale Alba Fathom Ember Brine Coral"
+  expect scrolled(tab) > 150.0
+}
+
+test "a finger that rests on a whale in the chart carries her, and a mouse needs no rest" {
+  pointer = each(Pointer.finger, Pointer.mouse)
+  tab = with_every_whale_placed()
+  goal = middle_of(tab, token("Ember"))
+  lift(tab, pointer, token("Alba"))
+  pointer.move_to(tab, goal)
+  pointer.up(tab)
+  expect route(tab) == "Gale Ember Fathom Alba Brine Coral" and scrolled(tab) == 0.0
+}
