@@ -2,8 +2,8 @@
 import test_tabs { BrowserTab, css, wait }
 import ./carrying { token }
 import ./helpers {
-  FakeSpeaker, Point, Pointer, middle_of, on_chart, open_on_a_phone, place_all, route_of_song_77,
-  scroll_page_to, scrolled, swipe,
+  FakeSpeaker, Point, Pointer, advice, middle_of, on_chart, open_on_a_phone, place_all, played,
+  route_of_song_77, scroll_page_to, scrolled, swipe,
 }
 import ./speaker { Speaker }
 
@@ -48,4 +48,38 @@ test "a finger that rests on a whale in the chart carries her, and a mouse needs
   pointer.move_to(tab, goal)
   pointer.up(tab)
   expect route(tab) == "Gale Ember Fathom Alba Brine Coral" and scrolled(tab) == 0.0
+}
+
+test "whatever a swipe starts on, it scrolls, and changes neither the game nor what's playing" {
+  set_time_limit(120s)
+  (right, down, hesitation) = each((0.0, -120.0, 0ms), (20.0, 90.0, 100ms), (-30.0, 0.0, 0ms))
+  tab = with_every_whale_placed()
+  tab.tap("Listen to The Elder")
+  wait(500ms)
+  before = (tab.stored(:local, "logbook"), advice(tab), played())
+  elsewhere: List<Text> = [
+    token("The Elder"),
+    css(".singer:nth-child(2) .handle"),
+    "Listen to Alba",
+    "Alba's phrase 1, moan",
+    "Alba's phrase 1, twice",
+    "Put Alba at stop 1",
+    "Pause",
+    "Hush",
+    "Reveal",
+  ]
+  for target in route_of_song_77.map(name => token(name)) + elsewhere {
+    start = if target == "Put Alba at stop 1" { 400.0 } else { 150.0 }
+    scroll_page_to(tab, start)
+    from = middle_of(tab, target)
+    to = Point { x: from.x + right, y: min(from.y + down, 739.0) }
+    Pointer.finger.down(tab, from)
+    wait(hesitation)
+    Pointer.finger.move_to(tab, to)
+    Pointer.finger.up(tab)
+    expect (tab.stored(:local, "logbook"), advice(tab), played()) == before
+
+    // The browser doesn't scroll for a swipe's first 15 pixels.
+    expect (scrolled(tab) - start).is_near(from.y - to.y, 20.0)
+  }
 }
