@@ -1,9 +1,6 @@
 .movable { cursor: grab; user-select: none; -webkit-touch-callout: none; }
 .lifted { opacity: 0.25; }
 
-/* A finger on a card may be scrolling the page, but one on a whale in the chart is moving it. */
-.movable.on-chart { touch-action: none; }
-
 .carried {
   position: fixed;
   z-index: 10;

@@ -30,22 +30,18 @@ task call_off_on_escape {
   let_go()
 }
 
-// Wraps the picture of a whale, so that it can be dragged for as long as it may be moved.
+// Wraps the picture of a whale, so that it can be dragged for as long as it may be moved. A finger
+// has to rest on it first, since one that moves at once is scrolling the page.
 pub view Handle(whale: Whale, is_on_chart: Bool, children: view()) {
   live can_move = game.round.can_move(whale)
 
   <div
     class="handle"
     class.movable={@can_move}
-    class.on-chart={is_on_chart}
     class.lifted={@carried == whale}
     on.pointerdown={
       if @can_move {
-        @drag.begin(
-          Grip { whale, is_from_chart: is_on_chart },
-          event.handle,
-          on_handle: is_on_chart,
-        )
+        @drag.begin(Grip { whale, is_from_chart: is_on_chart }, event.handle)
       }
     }
     on.touchmove={if @drag.is_lifted { event.prevent_default() }}

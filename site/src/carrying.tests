@@ -56,6 +56,7 @@ test "a finger moves a whale, unless its touch is interrupted" {
   wait(1s)
   for is_interrupted in [true, false] {
     tab.finger_down(token("Alba"), 30.0, 15.0)
+    wait(600ms)
     tab.finger_move(css("#chart"), 330.0, 90.0)
     expect tab.count(css(".carried")) == 1
     if is_interrupted { tab.cancel_touch() } else { tab.finger_up() }
