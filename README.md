@@ -59,6 +59,8 @@ has been measured, but not yet judged by a person's ear.
 
 - **Scrolling never changes your route or what's playing.** A swipe scrolls the page wherever it starts.
   A finger lifts a whale only by resting on her first, in the chart as on her card. A mouse needs no rest.
+- **At the reveal, the page follows the changes until you scroll.** Then it stays where you put it, while
+  they play on. It follows them again when you next press Every change.
 
 ## Sketches
 
@@ -125,7 +127,7 @@ A *puzzle* is one song's crossing of one sea, and a *round* is one try at it.
 | The reveal plays each change on its own. | The list to be played has every change once, in order. Each is the phrase as its singer learned it and as she left it, in her voice, and differs by that change alone. | That they're played, that the ribbons line up and show what was sung, and what the words say. |
 | The page makes its own sound. | The synthesizer is asked for no song or voice but the one that's to be played. | That the built page's output, echo included, has each whale's whole song, on time and without clipping, that nothing is cut short if the sound is held up, and that Hush fades it out. |
 | Pausing costs nothing, and gives nothing twice. | Only where the break falls. By the song's timetable, it's just before a moan that hasn't begun, and no later than the first one that's over 50 ms away. What's left is the song's whole ending, from that moan on. | That the timetable matches the sound, and that the sound stops at the break, in a silence and within two seconds, in every voice. That Go on plays what was left, so the pieces add up to the song however the button is pressed, that no listen is spent, and that an unpaused song is played in one piece. That every press counts, whatever a list is doing. What ends a paused listen, and that the bar fits a phone. |
-| Scrolling and dragging don't get in each other's way. | | That a swipe from any whale or control changes nothing, and that a resting finger lifts a whale. |
+| Scrolling and dragging don't get in each other's way. | | That a swipe from any whale or control changes nothing, and that a resting finger lifts a whale. That the reveal follows its changes until you scroll, by finger, wheel or keys, and no longer. |
 | A link gives a friend the same puzzle. | | That the copied text is the whole address, at the top of a site or in a folder, and that a fresh browser opens it with none of your work. |
 | The page doesn't talk over a listen. | | That no live region gets words meanwhile, except a warning, and that the pressed button keeps its focus and stays enabled. |
 
@@ -164,6 +166,8 @@ addresses, with a stand-in for the clipboard.
 - If the browser won't make a sound at Go on, the bar says so, and the whale goes on waiting.
 - Go on doesn't scroll the page.
 - During a listen, a sketch's list that would reach down to Pause is moved up, and may cover its own part.
+- At the reveal, a song, phrase or change that you ask for is brought into view, unless it cuts short
+  something during which you scrolled. Resizing the window, or turning a phone, isn't scrolling.
 - A reveal in another tab ends a paused listen. One that's being sung plays on, with no Pause.
 - A tab that's already open when the save is damaged keeps its game, and saves it again at the next
   move, so it shows no message.
@@ -179,7 +183,7 @@ It's all in site/src, with each file's tests and styles beside it.
   in sea and whale.
 - **Sound:** rhythm and synth make the samples, speaker plays them, excerpt says what to play, and
   breath says where a pause falls.
-- **State:** game and playback.
+- **State:** game, playback and following.
 - **Views:** app, seas, chart, scenery, figure, singers, sketching, carrying, prompt, reveal, ribbon,
   help and sharing. They draw what geography, alignment and wording work out.
 

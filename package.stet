@@ -23,4 +23,7 @@ limits site
   only site/src/playback may use site/src/speaker.Speaker
   only site/src/speaker may use Media
 
+  // The reveal's views scroll the page through following, which gives way to the player.
+  only site/src/following, site/src/sketching may use Window.scroll_into_view
+
 ui site/

@@ -62,7 +62,10 @@ pub fn middle_of(tab: BrowserTab, target: Str) -> Point {
 pub fn scrolled(tab: BrowserTab) -> F64 { -tab.bounding_box(css("html")).y }
 
 pub fn Pointer.down(self, tab: BrowserTab, at: Point) {
-  if self == :finger { return tab.finger_down(css("html"), at.x, at.y + scrolled(tab)) }
+  if self == :finger {
+    return tab.finger_down(css("html"), at.x, at.y + scrolled(tab))
+  }
+
   tab.point_at(css("html"), at.x, at.y + scrolled(tab))
   tab.pointer_down()
 }

@@ -2,6 +2,7 @@
 import icons { Icon }
 import ./crossing { Crossing }
 import ./excerpt { Cell, heard_and_sung, one_change, whole_song }
+import ./following
 import ./game
 import ./mishearing { is_heard_right, mishearings }
 import ./playback
@@ -50,7 +51,7 @@ view Version(answer: Crossing, stop: Int, whale: Whale) {
   task stay_in_view {
     run while playback.singer == whale
 
-    Window.scroll_into_view("version-{stop}")
+    await following.bring_into_view("version-{stop}")
   }
 
   <li id="version-{stop}" class="version" style.--whale={whale.color}>

@@ -2,6 +2,7 @@
 import ./alignment { Mark, column_width, marks }
 import ./crossing { Crossing }
 import ./excerpt { Cell, Playhead, one_phrase }
+import ./following
 import ./playback
 import ./rhythm
 import ./song { Moan }
@@ -22,7 +23,7 @@ pub view Ribbon(crossing: Crossing, stop: Int) {
   task stay_in_view {
     run while playback.playhead?.cell.stop == stop
 
-    Window.scroll_into_view("ribbon-{stop}")
+    await following.bring_into_view("ribbon-{stop}")
   }
 
   <div id="ribbon-{stop}" class="ribbon">
