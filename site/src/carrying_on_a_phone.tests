@@ -1,5 +1,5 @@
 // Where dragging and scrolling meet, in the Long Ice's song 77.
-import test_tabs { BrowserTab, css, wait }
+import test_tabs { BrowserTab, becomes_true, css, wait }
 import ./carrying { token }
 import ./helpers {
   FakeSpeaker, Point, Pointer, advice, middle_of, on_chart, open_on_a_phone, place_all, played,
@@ -82,4 +82,46 @@ test "whatever a swipe starts on, it scrolls, and changes neither the game nor w
     // The browser doesn't scroll for a swipe's first 15 pixels.
     expect (scrolled(tab) - start).is_near(from.y - to.y, 20.0)
   }
+}
+
+fn portrait(name: Str) -> Text { css(".singer:has([aria-label='Listen to {name}']) .handle") }
+
+fn lift_from_card(tab: BrowserTab, pointer: Pointer, name: Str) {
+  tab.scroll_by(css("html"), 0.0, middle_of(tab, portrait(name)).y - 370.0)
+  lift(tab, pointer, portrait(name))
+}
+
+fn is_chart_in_sight(tab: BrowserTab) -> Bool { tab.bounding_box(css("#chart")).y >= 0.0 }
+fn stop(tab: BrowserTab, number: Int) -> Point { middle_of(tab, css(".stop", text: "{number}")) }
+
+fn is_page_still(tab: BrowserTab) -> Bool {
+  place = scrolled(tab)
+  wait(500ms)
+  scrolled(tab) == place
+}
+
+const top_edge = Point { x: 180.0, y: 20.0 }
+const middle = Point { x: 180.0, y: 370.0 }
+
+test "the farthest whale can be carried to the chart, and the page stops away from its edge" {
+  set_time_limit(120s)
+  pointer = each(Pointer.finger, Pointer.mouse)
+  tab = open_on_a_phone()
+  lift_from_card(tab, pointer, "Gale")
+  pointer.move_to(tab, top_edge)
+  expect becomes_true(5s, () => is_chart_in_sight(tab))
+  pointer.move_to(tab, middle)
+  pointer.move_to(tab, stop(tab, 1))
+  pointer.up(tab)
+  expect on_chart(tab)[1..] == ["Gale at Blue Berg"]
+
+  lift_from_card(tab, pointer, "Ember")
+  start = scrolled(tab)
+  pointer.move_to(tab, top_edge)
+  expect becomes_true(1s, () => scrolled(tab) < start)
+  pointer.move_to(tab, middle)
+  chart = tab.bounding_box(css("#chart"))
+  expect is_page_still(tab) and chart.y + chart.height < 0.0
+  pointer.up(tab)
+  expect on_chart(tab)[1..] == ["Gale at Blue Berg"]
 }
