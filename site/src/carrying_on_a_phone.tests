@@ -125,3 +125,62 @@ test "the farthest whale can be carried to the chart, and the page stops away fr
   pointer.up(tab)
   expect on_chart(tab)[1..] == ["Gale at Blue Berg"]
 }
+
+test "every whale can be carried to a stop, on a phone that's held either way" {
+  set_time_limit(120s)
+  (pointer, width, height) = each((Pointer.finger, 360, 740), (Pointer.mouse, 740, 360))
+  tab = open_on_a_phone()
+  tab.resize(width, height)
+  for index, name in route_of_song_77 {
+    tab.scroll_by(css("html"), 0.0, middle_of(tab, portrait(name)).y - 180.0)
+    lift(tab, pointer, portrait(name))
+    pointer.move_to(tab, top_edge)
+    expect becomes_true(5s, () => is_chart_in_sight(tab))
+    pointer.move_to(tab, stop(tab, index + 1))
+    pointer.up(tab)
+  }
+
+  expect route(tab) == "Gale Alba Fathom Ember Brine Coral"
+}
+
+type Ending = move_away | let_go | escape | interruption
+
+test "the page scrolls toward either edge, and stops however the hold ends" {
+  set_time_limit(120s)
+  (pointer, edge) = each((Pointer.finger, 20.0), (Pointer.finger, 720.0), (Pointer.mouse, 720.0))
+  tab = open_on_a_phone()
+  for ending in Ending.all {
+    if ending == :interruption and pointer == :mouse { continue }
+    lift_from_card(tab, pointer, "Ember")
+    start = scrolled(tab)
+    expect is_page_still(tab)
+    pointer.move_to(tab, Point { x: 100.0, y: edge })
+    wait(200ms)
+    expect if edge < middle.y { scrolled(tab) < start } else { scrolled(tab) > start }
+    match ending {
+      :move_away => pointer.move_to(tab, middle)
+      :let_go => pointer.up(tab)
+      :escape => tab.press("escape")
+      :interruption => tab.cancel_touch()
+    }
+
+    expect is_page_still(tab) and (scrolled(tab) - start).abs() < 400.0
+    if ending is :move_away | :escape { pointer.up(tab) }
+    expect route(tab) == ""
+  }
+}
+
+test "a whale lands on the stop that has been scrolled under her, which is marked first" {
+  pointer = each(Pointer.finger, Pointer.mouse)
+  tab = open_on_a_phone()
+  lift_from_card(tab, pointer, "Coral")
+  pointer.move_to(tab, Point { x: stop(tab, 3).x, y: 30.0 })
+  for _ in 0..150 {
+    if stop(tab, 3).y < 30.0 { wait(30ms) }
+  }
+
+  expect stop(tab, 3).y.is_near(30.0, 20.0)
+  expect tab.texts(css(".stop.target")) == ["3"]
+  pointer.up(tab)
+  expect on_chart(tab)[1..] == ["Coral at The Teeth"]
+}
