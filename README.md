@@ -59,6 +59,9 @@ has been measured, but not yet judged by a person's ear.
 
 - **Scrolling never changes your route or what's playing.** A swipe scrolls the page wherever it starts.
   A finger lifts a whale only by resting on her first, in the chart as on her card. A mouse needs no rest.
+- **While you carry a whale near the top or bottom of the screen,** by finger or mouse, the page scrolls
+  that way. It stops when you move away from the edge, let go or call the drag off. She lands on the stop
+  that's under her when you let go.
 - **At the reveal, the page follows the changes until you scroll.** Then it stays where you put it, while
   they play on. It follows them again when you next press Every change.
 
@@ -127,7 +130,7 @@ A *puzzle* is one song's crossing of one sea, and a *round* is one try at it.
 | The reveal plays each change on its own. | The list to be played has every change once, in order. Each is the phrase as its singer learned it and as she left it, in her voice, and differs by that change alone. | That they're played, that the ribbons line up and show what was sung, and what the words say. |
 | The page makes its own sound. | The synthesizer is asked for no song or voice but the one that's to be played. | That the built page's output, echo included, has each whale's whole song, on time and without clipping, that nothing is cut short if the sound is held up, and that Hush fades it out. |
 | Pausing costs nothing, and gives nothing twice. | Only where the break falls. By the song's timetable, it's just before a moan that hasn't begun, and no later than the first one that's over 50 ms away. What's left is the song's whole ending, from that moan on. | That the timetable matches the sound, and that the sound stops at the break, in a silence and within two seconds, in every voice. That Go on plays what was left, so the pieces add up to the song however the button is pressed, that no listen is spent, and that an unpaused song is played in one piece. That every press counts, whatever a list is doing. What ends a paused listen, and that the bar fits a phone. |
-| Scrolling and dragging don't get in each other's way. | | That a swipe from any whale or control changes nothing, and that a resting finger lifts a whale. That the reveal follows its changes until you scroll, by finger, wheel or keys, and no longer. |
+| Scrolling and dragging don't get in each other's way. | | That a swipe from any whale or control changes nothing, that a resting finger lifts a whale, and that every whale can be carried to the chart on a phone. That the reveal follows its changes until you scroll, by finger, wheel or keys, and no longer. |
 | A link gives a friend the same puzzle. | | That the copied text is the whole address, at the top of a site or in a folder, and that a fresh browser opens it with none of your work. |
 | The page doesn't talk over a listen. | | That no live region gets words meanwhile, except a warning, and that the pressed button keeps its focus and stays enabled. |
 

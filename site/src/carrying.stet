@@ -1,4 +1,5 @@
 // Dragging a whale to a stop, from its card or from another stop.
+import browser
 import page
 import extra/sortable/dragging
 import ./figure { Figure }
@@ -28,6 +29,22 @@ task call_off_on_escape {
   await Window.wait_for_key("Escape")
   @drag.stop()
   let_go()
+}
+
+task scroll_near_edges {
+  run while @grip is not none
+
+  var last_frame = await Window.next_frame()
+  loop {
+    now = await Window.next_frame()
+
+    // These are milliseconds. A hidden tab gets no frames, and mustn't leap when it comes back.
+    @drag.scroll_near_edges(document.body, min(now - last_frame, 100.0))
+    last_frame = now
+
+    // The chart may have moved under a pointer that's still.
+    aim()
+  }
 }
 
 // Wraps the picture of a whale, so that it can be dragged for as long as it may be moved. A finger
