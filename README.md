@@ -43,9 +43,13 @@ has been measured, but not yet judged by a person's ear.
 - **A screen reader is given nothing new to announce during a listen,** from the press until the song
   ends or is hushed, except a warning that something failed. The words stay on the screen. No real
   screen reader has been tried.
-- **Two limits are accepted.** A listen that can't be saved is still played, with a notice, so a reload
-  brings it back. And the browser's storage has no lock, so if two tabs save within a few milliseconds,
-  one move may be lost.
+- **These limits are accepted.**
+  - A listen that can't be saved is still played, with a notice, so a reload brings it back.
+  - The browser's storage has no lock, so if two tabs save within a few milliseconds, one move may be lost.
+  - Pause has no key of its own.
+  - A message may cover controls until it's dismissed.
+  - A link that's opened in another tab moves this tab too, and ends its paused listen.
+  - On a short screen, a sketch's list may need scrolling.
 
 ## Links
 
@@ -195,3 +199,7 @@ out the `Sortable` list, because stops are fixed places that may be empty, and f
 the whales at the others. It also leaves out zoomable, since the chart always fits, and tooltips and
 shortcuts, since every action has a labeled button that the keyboard reaches. A sketch isn't an
 extra/data_table, since it's a few rows of controls in a narrow card, with nothing to sort or filter.
+
+A menus `Select` can't be told to leave one button in reach, so sketching.stet restyles its backdrop and
+its list to make way for Pause. The backdrop's class isn't in the guide, and pausing_with_a_list.tests
+fails if it changes.
