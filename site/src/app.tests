@@ -1,5 +1,8 @@
 import test_tabs { css, open_tab, role, wait }
-import ./helpers { FakeSpeaker, advice, open_crossing, place_all }
+import ./helpers/moves { place_all }
+import ./helpers/puzzles { open_crossing }
+import ./helpers/screen { advice }
+import ./helpers/speakers { FakeSpeaker }
 import ./sea { Sea }
 
 with test_tabs

@@ -1,12 +1,13 @@
 import test_tabs { BrowserTab, css, wait }
-import ./helpers { FakeSpeaker, on_chart, open_crossing, place_all }
+import ./helpers/moves { place_all }
+import ./helpers/puzzles { open_crossing }
+import ./helpers/screen { on_chart, token }
+import ./helpers/speakers { FakeSpeaker }
 import ./speaker { Speaker }
 
 with test_tabs, Speaker = FakeSpeaker {}
 
 const alba_card = css(".singer:nth-child(2) .handle")
-
-pub fn token(name: Str) -> Text { css(".token[aria-label^='{name} at'] .handle") }
 
 // Lets the whales finish swimming to their stops first.
 fn move(tab: BrowserTab, from: Str, to: Str) {

@@ -1,10 +1,10 @@
 // Where dragging and scrolling meet, in the Long Ice's song 77.
 import test_tabs { BrowserTab, becomes_true, css, wait }
-import ./carrying { token }
-import ./helpers {
-  FakeSpeaker, Point, Pointer, advice, middle_of, on_chart, open_on_a_phone, place_all, played,
-  route_of_song_77, scroll_page_to, scrolled, swipe,
-}
+import ./helpers/moves { place_all }
+import ./helpers/pointers { Point, Pointer, middle_of, scroll_page_to, scrolled, swipe }
+import ./helpers/puzzles { open_on_a_phone, route_of_song_77 }
+import ./helpers/screen { advice, on_chart, token }
+import ./helpers/speakers { FakeSpeaker, played }
 import ./speaker { Speaker }
 
 with test_tabs, Speaker = FakeSpeaker {}

@@ -1,5 +1,8 @@
 import test_tabs { css }
-import ./helpers { FakeSpeaker, advice, listen, on_chart, open_crossing, place_all }
+import ./helpers/moves { listen, place_all }
+import ./helpers/puzzles { open_crossing }
+import ./helpers/screen { advice, on_chart }
+import ./helpers/speakers { FakeSpeaker }
 import ./speaker { Speaker }
 
 with test_tabs, Speaker = FakeSpeaker {}

@@ -1,6 +1,7 @@
 // What the player is told when her saved game can't be read.
 import test_tabs { BrowserTab, css, open_tab, wait }
-import ./helpers { FakeSpeaker, listen, place_all }
+import ./helpers/moves { listen, place_all }
+import ./helpers/speakers { FakeSpeaker }
 import ./speaker { Speaker }
 
 with test_tabs, Speaker = FakeSpeaker {}

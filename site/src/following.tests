@@ -1,9 +1,10 @@
 // How the page scrolls while the reveal plays, in the Long Ice's song 77.
 import test_tabs { BrowserTab, becomes_true, css, wait }
-import ./helpers {
-  FakeSpeaker, Point, advice, middle_of, open_on_a_phone, place_all, played, route_of_song_77,
-  scrolled, swipe, wait_for_quiet,
-}
+import ./helpers/moves { place_all, wait_for_quiet }
+import ./helpers/pointers { Point, middle_of, scrolled, swipe }
+import ./helpers/puzzles { open_on_a_phone, route_of_song_77 }
+import ./helpers/screen { advice }
+import ./helpers/speakers { FakeSpeaker, played }
 import ./speaker { Speaker }
 
 with test_tabs, Speaker = FakeSpeaker {}

@@ -1,7 +1,7 @@
 // Every move that a tab can make while it hasn't yet heard what another has saved.
 import json
 import test_tabs { BrowserTab, open_blank_tab, wait }
-import ./helpers { FakeSpeaker, played }
+import ./helpers/speakers { FakeSpeaker, played }
 import ./speaker { Speaker }
 
 with test_tabs, Speaker = FakeSpeaker {}

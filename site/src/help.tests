@@ -1,5 +1,7 @@
 import test_tabs { css, role, wait }
-import ./helpers { FakeSpeaker, advice, open_crossing, played }
+import ./helpers/puzzles { open_crossing }
+import ./helpers/screen { advice }
+import ./helpers/speakers { FakeSpeaker, played }
 import ./speaker { Speaker }
 
 with test_tabs, Speaker = FakeSpeaker {}

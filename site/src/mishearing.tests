@@ -1,9 +1,11 @@
 // What the reveal says of each sketch.
 import test_tabs { BrowserTab, css, open_tab, wait }
-import ./helpers {
-  FakeSpeaker, advice, counts, elder_of_song_13, pick, place_all, played, route_lines,
-  sketch_song_13, sketch_the_elder, wait_for_quiet,
+import ./helpers/moves { place_all, wait_for_quiet }
+import ./helpers/screen { advice }
+import ./helpers/sketches {
+  counts, elder_of_song_13, pick, route_lines, sketch_song_13, sketch_the_elder,
 }
+import ./helpers/speakers { FakeSpeaker, played }
 import ./speaker { Speaker }
 
 with test_tabs, Speaker = FakeSpeaker {}

@@ -1,6 +1,8 @@
 // The player's notes, as the reveal shows them.
 import test_tabs { BrowserTab, becomes_true, css, open_tab }
-import ./helpers { FakeSpeaker, open_crossing, place_all }
+import ./helpers/moves { place_all }
+import ./helpers/puzzles { open_crossing }
+import ./helpers/speakers { FakeSpeaker }
 import ./speaker { Speaker }
 
 with test_tabs, Speaker = FakeSpeaker {}

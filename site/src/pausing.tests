@@ -1,43 +1,12 @@
 // Pausing a listen. test/pausing.mjs hears the same from the real speaker.
 import test_tabs { BrowserTab, css, open_tab, role, wait }
-import ./helpers { advice, announced, pick, place_all, played, sketch_of, spell }
-import ./song { Sound }
+import ./helpers/moves { hear_out, place_all }
+import ./helpers/screen { advice, announced, listens }
+import ./helpers/sketches { pick, sketch_of }
+import ./helpers/speakers { TimedSpeaker, played, sung }
 import ./speaker { Speaker }
-import ./synth
-import ./whale { Whale }
 
 with test_tabs, Speaker = TimedSpeaker {}
-
-// Its sound goes by the test's clock.
-pub data TimedSpeaker { began: Moment? = none, length: Duration = 0s }
-
-pub TimedSpeaker is Speaker {
-  fn wake(self) -> Speaker.wake { :ready }
-
-  fn play(edit self, sounds: [Sound], whale: Whale) {
-    if @is_sounding() { panic("two songs overlap") }
-    (@began, @length) = (Clock.now(), synth.time_to_sing(sounds, whale))
-  }
-
-  fn is_sounding(self) -> Bool { @time_played() < @length }
-  fn time_played(self) -> Duration { Clock.now() - (@began else return 0s) }
-  fn stop_at(edit self, time: Duration) { @length = time }
-  fn hush(edit self) { @length = 0s }
-}
-
-// As `played`, but each song ends where the speaker was told to stop. Empty ones are left out.
-pub fn sung() -> List<Text> {
-  var songs = List<Text>()
-  for index, call in Speaker.play.calls {
-    next = Speaker.play.calls.get(index + 1)?.start_index else Int.max_value()
-    stop = Speaker.stop_at.calls.last_where(it => call.start_index < it.start_index < next)
-    (sounds, whale) = (call.args.sounds, call.args.whale)
-    count = synth.starting_times(sounds, whale).count(start => start < (stop?.args.time else 1m))
-    if count > 0 { songs.push("{whale.title}: {spell(sounds[..count])}") }
-  }
-
-  songs
-}
 
 const song_13 = "/?sea=lagoon&song=13"
 
@@ -47,23 +16,12 @@ fn pause_after_the_first_phrase(tab: BrowserTab) {
   tab.click("Pause")
 }
 
-// A fake's clock moves only between waits, so one long wait would hold its sound up.
-pub fn hear_out(tab: BrowserTab) {
-  for _ in 0..30 {
-    if not tab.is_visible("Hush") { break }
-    wait(1s)
-  }
-
-  expect not tab.is_visible("Hush")
-}
-
 fn listen(tab: BrowserTab, name: Str) {
   tab.click("Listen to {name}")
   hear_out(tab)
 }
 
 fn buttons(tab: BrowserTab) -> List<Text> { tab.texts(css(".prompt button")) }
-pub fn listens(tab: BrowserTab) -> List<Text> { tab.texts(css(".listens")) }
 
 test "a whale waits for as long as it takes, and goes on for no listen" {
   tab = open_tab(song_13)

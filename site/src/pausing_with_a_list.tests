@@ -1,10 +1,12 @@
 // Pressing Pause while one of a sketch's lists is open, or has just closed.
 import random
 import test_tabs { BrowserTab, css, open_tab, role, wait }
-import ./helpers {
-  Point, Pointer, advice, is_unsketched, middle_of, open_on_a_phone, played, song_77,
-}
-import ./pausing { TimedSpeaker, hear_out, listens, sung }
+import ./helpers/moves { hear_out }
+import ./helpers/pointers { Point, Pointer, middle_of, scrolled }
+import ./helpers/puzzles { open_on_a_phone, song_77 }
+import ./helpers/screen { advice, listens }
+import ./helpers/sketches { is_unsketched }
+import ./helpers/speakers { TimedSpeaker, played, sung }
 import ./speaker { Speaker }
 
 with test_tabs, Speaker = TimedSpeaker {}
@@ -74,7 +76,7 @@ test "both halves of a double press on Pause count, though the first closes a li
   tab = listen_for_a_second(:mouse)
   open_list(tab, :mouse, first_moan)
   at = middle_of(tab, "Pause")
-  tab.point_at(css("html"), at.x, at.y + helpers.scrolled(tab))
+  tab.point_at(css("html"), at.x, at.y + scrolled(tab))
   tab.double_click(css("html"))
   hear_out(tab)
   expect sung() == ["The Elder: rise . .", "The Elder: dip . . arch . fall . ."]

@@ -1,6 +1,8 @@
 // A song that has been played before is practice.
 import test_tabs { BrowserTab, css, open_blank_tab, open_tab }
-import ./helpers { FakeSpeaker, listen, on_chart, place_all }
+import ./helpers/moves { listen, place_all }
+import ./helpers/screen { on_chart }
+import ./helpers/speakers { FakeSpeaker }
 import ./speaker { Speaker }
 
 with test_tabs, Speaker = FakeSpeaker {}

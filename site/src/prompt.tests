@@ -1,8 +1,10 @@
 // What a screen reader is given to announce.
 import test_tabs { BrowserTab, open_tab, role, wait }
-import ./helpers {
-  FakeSpeaker, advice, announced, listen, open_crossing, pick, place_all, wait_for_quiet,
-}
+import ./helpers/moves { listen, place_all, wait_for_quiet }
+import ./helpers/puzzles { open_crossing }
+import ./helpers/screen { advice, announced }
+import ./helpers/sketches { pick }
+import ./helpers/speakers { FakeSpeaker }
 import ./speaker { Speaker }
 
 with test_tabs, Speaker = FakeSpeaker {}

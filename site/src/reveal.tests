@@ -1,7 +1,8 @@
 import test_tabs { BrowserTab, becomes_true, css, wait }
-import ./helpers {
-  FakeSpeaker, advice, listen, on_chart, open_crossing, place_all, played, wait_for_quiet,
-}
+import ./helpers/moves { listen, place_all, wait_for_quiet }
+import ./helpers/puzzles { open_crossing }
+import ./helpers/screen { advice, on_chart }
+import ./helpers/speakers { FakeSpeaker, played }
 import ./speaker { Speaker }
 
 with test_tabs, Speaker = FakeSpeaker {}

@@ -1,6 +1,9 @@
 import json
 import test_tabs { BrowserTab, css }
-import ./helpers { FakeSpeaker, open_crossing, place_all, sketch_the_elder }
+import ./helpers/moves { place_all }
+import ./helpers/puzzles { open_crossing }
+import ./helpers/sketches { sketch_the_elder }
+import ./helpers/speakers { FakeSpeaker }
 import ./lineage { Lineage }
 import ./song { Change, Edit, Phrase }
 import ./speaker { Speaker }

@@ -1,9 +1,11 @@
 // The counts of changes, and the lines about the route, as the page shows them.
 import test_tabs { BoundingBox, BrowserTab, becomes_true, css, open_tab }
-import ./helpers {
-  FakeSpeaker, advice, counts, elder_of_song_13, listen, pick, place_all, route_lines, sketch_of,
-  sketch_song_13, sketch_the_elder,
+import ./helpers/moves { listen, place_all }
+import ./helpers/screen { advice }
+import ./helpers/sketches {
+  counts, elder_of_song_13, pick, route_lines, sketch_of, sketch_song_13, sketch_the_elder,
 }
+import ./helpers/speakers { FakeSpeaker }
 import ./speaker { Speaker }
 
 with test_tabs, Speaker = FakeSpeaker {}

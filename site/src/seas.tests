@@ -1,6 +1,8 @@
 import test_tabs { BrowserTab, css, open_tab, wait }
 import ./ear { orders_that_fit }
-import ./helpers { FakeSpeaker, listen, open_crossing, place_all }
+import ./helpers/moves { listen, place_all }
+import ./helpers/puzzles { open_crossing }
+import ./helpers/speakers { FakeSpeaker }
 import ./speaker { Speaker }
 
 with test_tabs, Speaker = FakeSpeaker {}

@@ -1,5 +1,7 @@
 import test_tabs { BrowserTab, css, open_tab }
-import ./helpers { FakeSpeaker, listen, open_crossing, place_all, played }
+import ./helpers/moves { listen, place_all }
+import ./helpers/puzzles { open_crossing }
+import ./helpers/speakers { FakeSpeaker, played }
 import ./speaker { Speaker }
 
 with test_tabs, Speaker = FakeSpeaker {}

@@ -1,5 +1,8 @@
 import test_tabs { BoundingBox, BrowserTab, css, open_tab, wait }
-import ./helpers { FakeSpeaker, advice, listen, open_crossing, place_all, played, wait_for_quiet }
+import ./helpers/moves { listen, place_all, wait_for_quiet }
+import ./helpers/puzzles { open_crossing }
+import ./helpers/screen { advice }
+import ./helpers/speakers { FakeSpeaker, played }
 import ./speaker { Speaker }
 
 with test_tabs, Speaker = FakeSpeaker {}

@@ -1,7 +1,8 @@
-import test_tabs { BrowserTab, css, open_blank_tab, open_tab, role, wait }
-import ./helpers {
-  FakeSpeaker, is_unsketched, on_chart, pick, place_all, played, sketch_of, sketch_the_elder,
-}
+import test_tabs { css, open_blank_tab, open_tab, role, wait }
+import ./helpers/moves { place_all }
+import ./helpers/screen { on_chart }
+import ./helpers/sketches { is_unsketched, pick, sketch_of, sketch_the_elder }
+import ./helpers/speakers { FakeSpeaker, played }
 import ./speaker { Speaker }
 
 with test_tabs, Speaker = FakeSpeaker {}

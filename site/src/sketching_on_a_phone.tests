@@ -1,9 +1,10 @@
 // Sketching a song as it's sung, on a small screen.
 import test_tabs { BrowserTab, css, role, wait }
-import ./helpers {
-  FakeSpeaker, advice, announced, counts, listen, open_on_a_phone, place_all, played, sketch_of,
-  sketch_the_elder, wait_for_quiet,
-}
+import ./helpers/moves { listen, place_all, wait_for_quiet }
+import ./helpers/puzzles { open_on_a_phone }
+import ./helpers/screen { advice, announced }
+import ./helpers/sketches { counts, sketch_of, sketch_the_elder }
+import ./helpers/speakers { FakeSpeaker, played }
 import ./speaker { Speaker }
 
 with test_tabs, Speaker = FakeSpeaker {}
