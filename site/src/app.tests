@@ -1,7 +1,7 @@
-import test_tabs { css, open_tab, role, wait }
-import ./helpers/moves { place_all }
+import test_tabs { css, open_tab, wait }
+import ./helpers/moves { open_guide, place_all }
 import ./helpers/puzzles { open_crossing }
-import ./helpers/screen { advice }
+import ./helpers/screen { advice, listens, singers }
 import ./helpers/speakers { FakeSpeaker }
 import ./sea { Sea }
 
@@ -9,7 +9,7 @@ with test_tabs
 
 test "a first visit offers a crossing of the lagoon" {
   tab = open_tab("/")
-  expect tab.texts(css(".listens")) == ["6 left", "4 left", "4 left", "4 left"]
+  expect listens(tab) == ["6 left", "4 left", "4 left", "4 left"]
   expect advice(tab) == "Turn your sound on, and listen to the Elder, who sings the original."
 }
 
@@ -28,7 +28,7 @@ test "a damaged save gives way to a new game" {
   tab = open_crossing()
   tab.store(:local, "logbook", `{"sea":"ice","voyages":[]}`)
   tab.reload()
-  expect tab.texts(css(".listens")) == ["6 left", "4 left", "4 left", "4 left"]
+  expect listens(tab) == ["6 left", "4 left", "4 left", "4 left"]
 }
 
 test "listens are still counted when they can't be saved" with Speaker = FakeSpeaker {} {
@@ -39,7 +39,7 @@ test "listens are still counted when they can't be saved" with Speaker = FakeSpe
     wait(10s)
   }
 
-  expect tab.texts(css(".listens"))[0] == "4 left"
+  expect listens(tab)[0] == "4 left"
 }
 
 test "every screen fits, from a small phone to a desk" with Speaker = FakeSpeaker {} {
@@ -48,14 +48,14 @@ test "every screen fits, from a small phone to a desk" with Speaker = FakeSpeake
   tab = open_crossing(sea)
   tab.resize(each(340, 760, 1280), 800)
   expect not tab.overflows_horizontally(css("html"))
-  for index, name in tab.texts(css(".singer h2")) {
+  for index, name in singers(tab) {
     expect not tab.overflows_horizontally(css(".singer:nth-child({index + 1})"))
     if index > 0 { tab.click("Put {name} at stop {index}") }
   }
 
   tab.click("Reveal")
   expect not tab.overflows_horizontally(css(".reveal"))
-  tab.click(role(:button, "How to play"))
+  open_guide(tab)
   expect not tab.overflows_horizontally(css(".guide"))
 }
 

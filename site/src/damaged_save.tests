@@ -1,6 +1,7 @@
 // What the player is told when her saved game can't be read.
 import test_tabs { BrowserTab, css, open_tab, wait }
-import ./helpers/moves { listen, place_all }
+import ./helpers/moves { listen, place_all, sail_to }
+import ./helpers/screen { listens }
 import ./helpers/speakers { FakeSpeaker }
 import ./speaker { Speaker }
 
@@ -32,7 +33,7 @@ test "a save that was cut short brings a message, which stays until it's dismiss
   listen(tab, "The Elder")
   expect messages(tab) == 0
   tab.reload()
-  expect messages(tab) == 0 and tab.texts(css(".listens"))[0] == "5 left"
+  expect messages(tab) == 0 and listens(tab)[0] == "5 left"
   expect tab.stored(:local, "logbook.unread") == cut
 }
 
@@ -56,7 +57,7 @@ fn meet_damage(tab: BrowserTab, damaged: Str, meeting: Meeting) {
     :link => tab.visit("/?sea=lagoon&song=1")
     :other_tab => wait(100ms)
     :move => tab.paste("Notes on The Elder", "fall 1")
-    :change_of_sea => tab.click(css(".title", text: "Kelp Strait"))
+    :change_of_sea => sail_to(tab, "Kelp Strait")
     :new_song => tab.click("New song")
   }
 }
@@ -71,7 +72,7 @@ test "however a save is damaged and found, the player keeps her game or is told 
   (records, told) = if meeting is :reload | :link { (0, 1) } else { (1, 0) }
   expect tab.count(css(".record")) == records and messages(tab) == told
 
-  tab.click(css(".title", text: "The Open Deep"))
+  sail_to(tab, "The Open Deep")
   listen(tab, "The Elder")
   wait(1m)
   expect messages(tab) == told and tab.stored(:local, "logbook.unread") == damaged
@@ -85,7 +86,7 @@ test "the message stays dismissed while the new game can't be saved" {
   tab.set_storage_full(true)
   tab.click("Dismiss")
   for _ in 0..2 { listen(tab, "The Elder") }
-  expect messages(tab) == 0 and tab.texts(css(".listens"))[0] == "4 left"
+  expect messages(tab) == 0 and listens(tab)[0] == "4 left"
 }
 
 test "a second damaged save brings the message again" {

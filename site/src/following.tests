@@ -3,7 +3,7 @@ import test_tabs { BrowserTab, becomes_true, css, wait }
 import ./helpers/moves { place_all, wait_for_quiet }
 import ./helpers/pointers { Point, middle_of, scrolled, swipe }
 import ./helpers/puzzles { open_on_a_phone, route_of_song_77 }
-import ./helpers/screen { advice }
+import ./helpers/screen { advice, is_in_sight }
 import ./helpers/speakers { FakeSpeaker, played }
 import ./speaker { Speaker }
 
@@ -14,11 +14,6 @@ fn revealed() -> BrowserTab {
   place_all(tab, route_of_song_77)
   tab.tap("Reveal")
   tab
-}
-
-fn is_in_sight(tab: BrowserTab, target: Str) -> Bool {
-  box = tab.bounding_box(target)
-  box.y >= 0.0 and box.y + box.height <= tab.bounding_box(css(".prompt")).y
 }
 
 fn wait_for_change(tab: BrowserTab, stop: Int) {
@@ -37,8 +32,8 @@ fn expect_to_follow(tab: BrowserTab, from: Int) {
 fn expect_to_stay_until_quiet(tab: BrowserTab) {
   place = scrolled(tab)
   always(() => scrolled(tab) == place, () => wait_for_quiet(tab))
-  singers = played().map(it => Text(it.cut(':').0))
-  expect singers == List.filled_by(12, index => Text(route_of_song_77[index / 2]))
+  voices = played().map(it => Text(it.cut(':').0))
+  expect voices == List.filled_by(12, index => Text(route_of_song_77[index / 2]))
 }
 
 test "the page stays where it's scrolled to, and follows the changes again at Every change" {

@@ -1,7 +1,7 @@
 // What the reveal says of each sketch.
 import test_tabs { BrowserTab, css, open_tab, wait }
 import ./helpers/moves { place_all, wait_for_quiet }
-import ./helpers/screen { advice }
+import ./helpers/screen { advice, expect_ice_ribbons_to_line_up }
 import ./helpers/sketches {
   counts, elder_of_song_13, pick, route_lines, sketch_song_13, sketch_the_elder,
 }
@@ -107,8 +107,5 @@ test "with every phrase of the largest sea wrong, all are listed and the ribbons
   tab.click("Reveal")
   expect tab.count(css(".hearing button")) == 28
   expect not tab.overflows_horizontally(css("html, .reveal, .version, .hearing"))
-  for phrase in 1..=4 {
-    moans = tab.bounding_boxes(css(".phrase:nth-child({phrase}) .mark:first-of-type .moan"))
-    expect moans.size == 7 and moans.all(box => box.x.is_near(moans[0].x, 2.0))
-  }
+  expect_ice_ribbons_to_line_up(tab)
 }

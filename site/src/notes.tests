@@ -2,6 +2,7 @@
 import test_tabs { BrowserTab, becomes_true, css, open_tab }
 import ./helpers/moves { place_all }
 import ./helpers/puzzles { open_crossing }
+import ./helpers/screen { expect_ice_ribbons_to_line_up, is_in_sight, singers }
 import ./helpers/speakers { FakeSpeaker }
 import ./speaker { Speaker }
 
@@ -33,7 +34,7 @@ test "each note is in its whale's row, as it was written, until the next song" {
   }
 
   tab.click("New song")
-  expect tab.texts(css(".singer h2")).map(name => tab.value("Notes on {name}")) == ["", "", "", ""]
+  expect singers(tab).map(name => tab.value("Notes on {name}")) == ["", "", "", ""]
 }
 
 test "a note that's only white space shows nothing" {
@@ -64,7 +65,7 @@ test "a tab that hasn't yet heard of the reveal can't change a note" {
 fn revealed_in_the_ice(note: Str, width: Int) -> BrowserTab {
   tab = open_tab("/?sea=ice&song=77")
   tab.resize(width, 800)
-  for name in tab.texts(css(".singer h2")) { tab.paste("Notes on {name}", note) }
+  for name in singers(tab) { tab.paste("Notes on {name}", note) }
   place_all(tab, ["Gale", "Alba", "Fathom", "Ember", "Brine", "Coral"])
   tab.click("Reveal")
   tab
@@ -85,10 +86,7 @@ test "the longest notes are shown whole, and the ribbons still line up" {
     expect ribbon.height.is_near(ribbons[0].height, 1.0)
   }
 
-  for phrase in 1..=4 {
-    moans = tab.bounding_boxes(css(".phrase:nth-child({phrase}) .mark:first-of-type .moan"))
-    expect moans.size == 7 and moans.all(box => box.x.is_near(moans[0].x, 2.0))
-  }
+  expect_ice_ribbons_to_line_up(tab)
 }
 
 test "the tour keeps the phrase that's playing in sight, however tall the notes are" {
@@ -100,7 +98,6 @@ test "the tour keeps the phrase that's playing in sight, however tall the notes 
       10s,
       () => tab.count(playing) == 1 and tab.has_text(css(".prompt"), caption),
     )
-    phrase = tab.bounding_box(playing)
-    expect phrase.y >= 0.0 and phrase.y + phrase.height <= tab.bounding_box(css(".prompt")).y
+    expect is_in_sight(tab, playing)
   }
 }

@@ -1,7 +1,7 @@
 // Pausing a listen. test/pausing.mjs hears the same from the real speaker.
-import test_tabs { BrowserTab, css, open_tab, role, wait }
-import ./helpers/moves { hear_out, place_all }
-import ./helpers/screen { advice, announced, listens }
+import test_tabs { BrowserTab, css, open_tab, wait }
+import ./helpers/moves { listen, open_guide, place_all, sail_to, wait_for_quiet }
+import ./helpers/screen { advice, announced, buttons, listens }
 import ./helpers/sketches { pick, sketch_of }
 import ./helpers/speakers { TimedSpeaker, played, sung }
 import ./speaker { Speaker }
@@ -16,13 +16,6 @@ fn pause_after_the_first_phrase(tab: BrowserTab) {
   tab.click("Pause")
 }
 
-fn listen(tab: BrowserTab, name: Str) {
-  tab.click("Listen to {name}")
-  hear_out(tab)
-}
-
-fn buttons(tab: BrowserTab) -> List<Text> { tab.texts(css(".prompt button")) }
-
 test "a whale waits for as long as it takes, and goes on for no listen" {
   tab = open_tab(song_13)
   pause_after_the_first_phrase(tab)
@@ -31,7 +24,7 @@ test "a whale waits for as long as it takes, and goes on for no listen" {
   expect listens(tab)[0] == "5 left" and buttons(tab) == ["Go on", "Hush", "Reveal"]
   tab.click("Go on")
   expect advice(tab) == "The Elder is singing…" and buttons(tab) == ["Pause", "Hush", "Reveal"]
-  hear_out(tab)
+  wait_for_quiet(tab)
   expect sung() == ["The Elder: fall .", "The Elder: trill . . growl . ."]
   expect listens(tab)[0] == "5 left" and buttons(tab) == ["Reveal"]
 }
@@ -61,7 +54,7 @@ test "work that's done in a pause is kept, nothing is announced, and the button 
     },
   )
 
-  hear_out(tab)
+  wait_for_quiet(tab)
   expect sung() == ["The Elder: fall .", "The Elder: trill . .", "The Elder: growl . ."]
   expect sketch_of(tab, "The Elder")[0] == "falling cry*, 1 click*"
   expect tab.value("Notes on Alba") == "two trills"
@@ -73,7 +66,7 @@ test "nothing else plays while a whale waits, and Hush ends her listen" {
   tab = open_tab(song_13)
   pause_after_the_first_phrase(tab)
   for name in ["Alba", "The Elder"] { tab.press_in("Listen to {name}", "enter") }
-  tab.click(role(:button, "How to play"))
+  open_guide(tab)
   tab.press_in("level hum", "enter")
   tab.click("Back to the sea")
   expect played().size == 1 and listens(tab) == ["5 left", "4 left", "4 left", "4 left"]
@@ -84,7 +77,7 @@ test "nothing else plays while a whale waits, and Hush ends her listen" {
   listen(tab, "The Elder")
   expect sung() == ["The Elder: fall .", "The Elder: fall . trill . . growl . ."]
   expect listens(tab)[0] == "4 left"
-  tab.click(role(:button, "How to play"))
+  open_guide(tab)
   tab.click("level hum")
   expect sung()[2..] == ["The Elder: hum"] and buttons(tab) == ["Hush", "Reveal"]
 }
@@ -96,8 +89,8 @@ test "a reload or a visit to another sea ends a paused listen, which stays spent
   wait(10s)
   expect played().size == 1 and buttons(tab) == ["Reveal"] and listens(tab)[0] == "5 left"
   pause_after_the_first_phrase(tab)
-  tab.click(css(".title", text: "Kelp Strait"))
-  tab.click(css(".title", text: "Lantern Lagoon"))
+  sail_to(tab, "Kelp Strait")
+  sail_to(tab, "Lantern Lagoon")
   wait(10s)
   expect played().size == 2 and buttons(tab) == ["Reveal"] and listens(tab)[0] == "4 left"
 }
@@ -107,7 +100,7 @@ test "Reveal ends a paused listen, and its changes can't be paused" {
   place_all(tab, ["Ember", "Alba", "Coral"])
   pause_after_the_first_phrase(tab)
   tab.click("Reveal")
-  always(() => buttons(tab).size == 1, () => hear_out(tab))
+  always(() => buttons(tab).size == 1, () => wait_for_quiet(tab))
   expect sung() == [
     "The Elder: fall .",
     "Ember: trill . .",
@@ -156,7 +149,7 @@ test "a listen that's ended just after Go on never goes on" {
   tab.click("Pause")
   tab.click("Go on")
   tab.click(each("Hush", "Reveal", css(".title", text: "Kelp Strait")))
-  hear_out(tab)
+  wait_for_quiet(tab)
   wait(1m)
   expect played().count(song => song.starts_with("The Elder")) == 1
 }
@@ -171,7 +164,7 @@ test "if the sound won't start again, the page says so and the whale goes on wai
   if each(true, false) {
     tab.click("Go on")
     expect advice(tab) == "The Elder is singing…" and announced(tab).is_empty()
-    hear_out(tab)
+    wait_for_quiet(tab)
     expect sung() == ["The Elder: fall .", "The Elder: trill . . growl . ."]
   } else {
     tab.click("Hush")
@@ -195,7 +188,7 @@ test "however Pause and Go on are pressed, the whole song is sung once" (gaps: G
   }
 
   if tab.is_visible("Go on") { tab.click("Go on") }
-  hear_out(tab)
+  wait_for_quiet(tab)
   pieces = sung()[1..].map(song => song.replace("Alba: ", ""))
   expect pieces.join(" ") == "fall . trill . trill . growl . ."
   expect pieces.all(piece => not piece.starts_with("."))

@@ -1,7 +1,7 @@
 // Pressing Pause while one of a sketch's lists is open, or has just closed.
 import random
 import test_tabs { BrowserTab, css, open_tab, role, wait }
-import ./helpers/moves { hear_out }
+import ./helpers/moves { wait_for_quiet }
 import ./helpers/pointers { Point, Pointer, middle_of, scrolled }
 import ./helpers/puzzles { open_on_a_phone, song_77 }
 import ./helpers/screen { advice, listens }
@@ -43,7 +43,7 @@ test "the first press on Pause or Go on works while a list is open, and closes i
   open_list(tab, pointer, first_moan)
   press(tab, pointer, "Go on")
   expect advice(tab) == "The Elder is singing…" and not is_list_open(tab)
-  hear_out(tab)
+  wait_for_quiet(tab)
   expect sung() == ["The Elder: rise . .", "The Elder: dip . . arch . fall . ."]
   expect listens(tab)[0] == "3 left" and is_unsketched(tab)
 }
@@ -78,7 +78,7 @@ test "both halves of a double press on Pause count, though the first closes a li
   at = middle_of(tab, "Pause")
   tab.point_at(css("html"), at.x, at.y + scrolled(tab))
   tab.double_click(css("html"))
-  hear_out(tab)
+  wait_for_quiet(tab)
   expect sung() == ["The Elder: rise . .", "The Elder: dip . . arch . fall . ."]
 }
 
@@ -113,7 +113,7 @@ test "wherever a list opens, a press on any part of Pause works, and sets nothin
     expect tab.is_visible("Go on") != was_waiting and not is_list_open(tab) and is_unsketched(tab)
   }
 
-  hear_out(tab)
+  wait_for_quiet(tab)
   expect sung().map(song => song.replace("The Elder: ", "")).join(" ")
     == "rise . . dip . . arch . fall . ."
   expect listens(tab)[0] == "3 left"
@@ -128,7 +128,7 @@ test "a list that made way for Pause has every choice in sight, and stays put wh
   (choices, pause) = (tab.bounding_boxes(role(:option)), tab.bounding_box("Pause"))
   expect choices.size == 8 and choices.all(it => it.y >= 0.0 and it.y + it.height <= pause.y)
   place = middle_of(tab, "Pause")
-  hear_out(tab)
+  wait_for_quiet(tab)
   expect tab.bounding_boxes(role(:option)) == choices
   Pointer.finger.press(tab, place)
   expect not is_list_open(tab) and is_unsketched(tab)

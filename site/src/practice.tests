@@ -1,7 +1,7 @@
 // A song that has been played before is practice.
 import test_tabs { BrowserTab, css, open_blank_tab, open_tab }
 import ./helpers/moves { listen, place_all }
-import ./helpers/screen { on_chart }
+import ./helpers/screen { listens, on_chart, records }
 import ./helpers/speakers { FakeSpeaker }
 import ./speaker { Speaker }
 
@@ -17,8 +17,6 @@ fn is_practice(tab: BrowserTab) -> Bool {
   tab.is_visible("Practice: you've played this song before, so it won't count.")
 }
 
-fn records(tab: BrowserTab) -> List<Text> { tab.texts(css(".record")) }
-
 fn guess(tab: BrowserTab, route: [Str]) {
   place_all(tab, route)
   tab.click("Reveal")
@@ -32,7 +30,7 @@ test "a song that has been revealed doesn't count again" {
   tab.click("New song")
   tab.reload()
   tab.visit(song_13)
-  expect tab.texts(css(".listens")) == all_listens and is_practice(tab)
+  expect listens(tab) == all_listens and is_practice(tab)
   guess(tab, route_13)
   expect tab.texts(css("#verdict")) == ["You followed the song all the way"]
   expect records(tab) == ["0 of 1 solved"] and is_practice(tab)
@@ -49,7 +47,7 @@ test "a song that was given up after a listen gets its listens back, but doesn't
   tab.visit(song_1)
   tab.click("Open it")
   tab.visit(song_13)
-  expect tab.texts(css(".listens")) == all_listens and is_practice(tab)
+  expect listens(tab) == all_listens and is_practice(tab)
   guess(tab, route_13)
   expect records(tab).is_empty()
 
@@ -88,7 +86,7 @@ test "a practice round starts afresh, and its own link then changes nothing" {
   expect on_chart(tab) == ["The Elder at Cradle Bay"] and tab.value("Notes on Ember") == ""
   listen(tab, "The Elder")
   tab.visit(song_13)
-  expect tab.texts(css(".listens"))[0] == "5 left" and is_practice(tab)
+  expect listens(tab)[0] == "5 left" and is_practice(tab)
 }
 
 test "a tab that hasn't yet heard that its song was revealed can't count it again" {
@@ -126,11 +124,11 @@ test "a game from before practice opens on its reveal, and remembers that song" 
 }
 
 test "a game from before practice keeps its rounds, and remembers one that was heard" {
-  (sea, note, listens, is_remembered) =
+  (sea, note, left, is_remembered) =
     each(("strait", "dip, arch, hum", "4 left", true), ("deep", "not heard yet", "5 left", false))
   tab = open_old_save()
   tab.visit("/?sea={sea}&song=13")
-  expect tab.value("Notes on The Elder") == note and tab.texts(css(".listens"))[0] == listens
+  expect tab.value("Notes on The Elder") == note and listens(tab)[0] == left
   expect not is_practice(tab)
   tab.visit("/?sea={sea}&song=1")
   tab.click("Open it")

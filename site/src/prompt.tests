@@ -1,6 +1,6 @@
 // What a screen reader is given to announce.
-import test_tabs { BrowserTab, open_tab, role, wait }
-import ./helpers/moves { listen, place_all, wait_for_quiet }
+import test_tabs { BrowserTab, open_tab, wait }
+import ./helpers/moves { listen, open_guide, place_all, wait_for_quiet }
 import ./helpers/puzzles { open_crossing }
 import ./helpers/screen { advice, announced }
 import ./helpers/sketches { pick }
@@ -48,7 +48,7 @@ fn do_meanwhile(tab: BrowserTab, other: BrowserTab, meanwhile: Meanwhile) {
     :sketch => pick(tab, "The Elder's phrase 1, moan", "falling cry")
     :press_another => tab.press_in("Listen to Coral", "enter")
     :open_guide => {
-      tab.click(role(:button, "How to play"))
+      open_guide(tab)
       tab.click("Back to the sea")
     }
     :reveal_elsewhere => {

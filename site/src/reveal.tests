@@ -1,7 +1,7 @@
 import test_tabs { BrowserTab, becomes_true, css, wait }
 import ./helpers/moves { listen, place_all, wait_for_quiet }
 import ./helpers/puzzles { open_crossing }
-import ./helpers/screen { advice, on_chart }
+import ./helpers/screen { advice, expect_ice_ribbons_to_line_up, listens, on_chart }
 import ./helpers/speakers { FakeSpeaker, played }
 import ./speaker { Speaker }
 
@@ -104,7 +104,7 @@ test "a new song starts afresh" {
   place_all(tab, ["Ember", "Alba", "Coral"])
   tab.click("Reveal")
   tab.click("New song")
-  expect tab.texts(css(".listens")) == ["6 left", "4 left", "4 left", "4 left"]
+  expect listens(tab) == ["6 left", "4 left", "4 left", "4 left"]
   expect on_chart(tab) == ["The Elder at Cradle Bay"] and tab.count(css(".mark")) == 0
 }
 
@@ -114,7 +114,7 @@ test "a tab that hasn't yet heard of another's new song doesn't replace it" {
   listen(other, "The Elder")
   tab.store(:local, "logbook", other.stored(:local, "logbook"), is_heard: false)
   tab.click("New song")
-  expect tab.texts(css(".listens")) == ["5 left", "4 left", "4 left", "4 left"]
+  expect listens(tab) == ["5 left", "4 left", "4 left", "4 left"]
 }
 
 test "the reveal plays each change on its own, before and after, and can do so again" {
@@ -191,10 +191,7 @@ test "in the largest sea, the reveal tells of every change and draws every phras
 test "in the largest sea, every phrase lines up with the one above it" {
   tab = revealed_in_the_ice()
   tab.resize(each(1280, 390), 800)
-  for phrase in 1..=4 {
-    moans = tab.bounding_boxes(css(".phrase:nth-child({phrase}) .mark:first-of-type .moan"))
-    expect moans.size == 7 and moans.all(box => box.x.is_near(moans[0].x, 2.0))
-  }
+  expect_ice_ribbons_to_line_up(tab)
 }
 
 test "on a phone, each change's sentence takes two lines at most" {

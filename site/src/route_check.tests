@@ -1,7 +1,7 @@
 // The counts of changes, and the lines about the route, as the page shows them.
 import test_tabs { BoundingBox, BrowserTab, becomes_true, css, open_tab }
 import ./helpers/moves { listen, place_all }
-import ./helpers/screen { advice }
+import ./helpers/screen { advice, listens, records }
 import ./helpers/sketches {
   counts, elder_of_song_13, pick, route_lines, sketch_of, sketch_song_13, sketch_the_elder,
 }
@@ -18,7 +18,7 @@ test "right sketches count each whale's stop, and only the true route fits" {
   tab = open_tab(song_13)
   sketch_song_13(tab)
   expect counts(tab, ["The Elder"] + route) == ["", "1 change", "2 changes", "3 changes"]
-  expect tab.texts(css(".listens")) == ["6 left", "4 left", "4 left", "4 left"]
+  expect listens(tab) == ["6 left", "4 left", "4 left", "4 left"]
   expect route_lines(tab).is_empty()
 
   place_all(tab, ["Alba", "Ember", "Coral"])
@@ -66,7 +66,7 @@ test "a phrase that's sung twice can't be changed, and a failed check doesn't to
   expect counts(tab, route) == ["1 change", "2 changes", ""]
   expect route_lines(tab) == ["By your sketches, Alba can't follow Ember."]
   tab.click("Reveal")
-  expect tab.texts(css(".record")) == ["1 of 1 solved"]
+  expect records(tab) == ["1 of 1 solved"]
 }
 
 test "the bar has the first line, once every whale has a stop" {

@@ -1,19 +1,18 @@
-import test_tabs { BrowserTab, css, open_tab, wait }
+import test_tabs { css, open_tab, wait }
 import ./ear { orders_that_fit }
-import ./helpers/moves { listen, place_all }
+import ./helpers/moves { listen, place_all, sail_to }
 import ./helpers/puzzles { open_crossing }
+import ./helpers/screen { listens, records, singers }
 import ./helpers/speakers { FakeSpeaker }
 import ./speaker { Speaker }
 
 with test_tabs, Speaker = FakeSpeaker {}
 
-fn sail_to(tab: BrowserTab, title: Str) { tab.click(css(".title", text: title)) }
-
 test "a perfect ear solves every sea from one listen to each whale" {
   sea = each(Sea.lagoon, Sea.strait, Sea.deep, Sea.ice)
   tab = open_tab("/")
   sail_to(tab, sea.title)
-  names = tab.texts(css(".singer h2"))
+  names = singers(tab)
   expect names.size == sea.stops + 1
   for name in names { listen(tab, name) }
 
@@ -30,9 +29,9 @@ test "each sea has its own listens, and leaving one stops its song" {
   wait(1s)
   sail_to(tab, "The Long Ice")
   expect tab.count(css(".singing")) == 0 and not tab.is_visible("Hush")
-  expect tab.texts(css(".listens")) == ["4 left"] + List<Text>.filled(6, "2 left")
+  expect listens(tab) == ["4 left"] + List<Text>.filled(6, "2 left")
   sail_to(tab, "Lantern Lagoon")
-  expect tab.texts(css(".listens")) == ["5 left", "4 left", "4 left", "4 left"]
+  expect listens(tab) == ["5 left", "4 left", "4 left", "4 left"]
 }
 
 test "leaving a sea in another tab stops its song here" {
@@ -64,7 +63,7 @@ test "a solved crossing is recorded once, and leads on to the next sea" {
   tab.click("Reveal")
   tab.reload()
   tab.click("On to Kelp Strait")
-  expect tab.texts(css(".record")) == ["1 of 1 solved"]
+  expect records(tab) == ["1 of 1 solved"]
   expect tab.texts(css("[aria-selected=true] .title")) == ["Kelp Strait"]
 }
 
@@ -72,6 +71,6 @@ test "a crossing with a mistake is recorded as unsolved" {
   tab = open_crossing()
   place_all(tab, ["Ember", "Coral", "Alba"])
   tab.click("Reveal")
-  expect tab.texts(css(".record")) == ["0 of 1 solved"]
+  expect records(tab) == ["0 of 1 solved"]
   expect tab.count(css(".next button", text: "On to Kelp Strait")) == 0
 }

@@ -1,14 +1,13 @@
-import test_tabs { BrowserTab, css, open_tab }
-import ./helpers/moves { listen, place_all }
+import test_tabs { css, open_tab }
+import ./helpers/moves { listen, place_all, sail_to }
 import ./helpers/puzzles { open_crossing }
+import ./helpers/screen { listens, singers }
 import ./helpers/speakers { FakeSpeaker, played }
 import ./speaker { Speaker }
 
 with test_tabs, Speaker = FakeSpeaker {}
 
 const link = "/?sea=lagoon&song=13"
-
-fn names(tab: BrowserTab) -> List<Text> { tab.texts(css(".singer h2")) }
 
 test "a copied link gives a friend the same songs, with the answer hidden" {
   tab = open_crossing()
@@ -20,7 +19,7 @@ test "a copied link gives a friend the same songs, with the answer hidden" {
   expect copied.starts_with("http") and copied.ends_with(link)
 
   friend = open_tab(link, browser: "friend")
-  expect names(friend) == ["The Elder", "Alba", "Coral", "Ember"]
+  expect singers(friend) == ["The Elder", "Alba", "Coral", "Ember"]
   listen(friend, "The Elder")
   expect played().last() == "The Elder: fall . trill . . growl . ."
   expect friend.count(css(".mark")) == 0
@@ -29,9 +28,9 @@ test "a copied link gives a friend the same songs, with the answer hidden" {
 test "opening a link again brings no more listens" {
   tab = open_tab(link)
   listen(tab, "The Elder")
-  tab.click(css(".title", text: "Kelp Strait"))
+  sail_to(tab, "Kelp Strait")
   tab.visit(link)
-  expect tab.texts(css(".listens")) == ["5 left", "4 left", "4 left", "4 left"]
+  expect listens(tab) == ["5 left", "4 left", "4 left", "4 left"]
 }
 
 test "a reload doesn't go back to a linked song" {
@@ -51,7 +50,7 @@ test "a link asks before it replaces a round that's under way" {
   listen(tab, "The Elder")
   tab.visit(link)
   tab.click(answer)
-  expect names(tab)[1..].join(" ") == expected.join(" ")
+  expect singers(tab)[1..].join(" ") == expected.join(" ")
 }
 
 test "a link asks before it replaces notes or a route, even if nothing has been heard" {
@@ -66,7 +65,7 @@ test "a link asks before it replaces notes or a route, even if nothing has been 
   tab.visit(link)
   expect tab.stored(:local, "logbook") == saved
   tab.click("Open it")
-  expect names(tab) == ["The Elder", "Alba", "Coral", "Ember"]
+  expect singers(tab) == ["The Elder", "Alba", "Coral", "Ember"]
 }
 
 test "a link asks again if another round has been begun since it asked" {
@@ -75,9 +74,9 @@ test "a link asks again if another round has been begun since it asked" {
   tab.click("Open it")
   listen(tab, "The Elder")
   forgotten.click("Open it")
-  expect names(tab) == ["The Elder", "Brine", "Drift", "Fathom"]
+  expect singers(tab) == ["The Elder", "Brine", "Drift", "Fathom"]
   forgotten.click("Open it")
-  expect names(tab) == ["The Elder", "Alba", "Coral", "Ember"]
+  expect singers(tab) == ["The Elder", "Alba", "Coral", "Ember"]
 }
 
 test "a link that's accepted in two tabs begins its round only once" {
@@ -87,7 +86,7 @@ test "a link that's accepted in two tabs begins its round only once" {
   listen(tab, "The Elder")
   tab.type("Notes on The Elder", "down 1, wobble 2")
   forgotten.click("Open it")
-  expect tab.texts(css(".listens")) == ["5 left", "4 left", "4 left", "4 left"]
+  expect listens(tab) == ["5 left", "4 left", "4 left", "4 left"]
   expect tab.value("Notes on The Elder") == "down 1, wobble 2"
 }
 
@@ -97,5 +96,5 @@ test "a broken link says so, and leaves the game as it was" {
     each("/?sea=puddle&song=1", "/?song=1", "/?sea=ice&song=-1", "/?sea=ice&song=99999999999")
   )
   expect tab.has_text(css(".toast"), "That link doesn't lead to a song")
-  expect names(tab) == ["The Elder", "Alba", "Coral", "Ember"]
+  expect singers(tab) == ["The Elder", "Alba", "Coral", "Ember"]
 }

@@ -1,7 +1,7 @@
 import test_tabs { BoundingBox, BrowserTab, css, open_tab, wait }
-import ./helpers/moves { listen, place_all, wait_for_quiet }
+import ./helpers/moves { listen, place_all, sail_to, wait_for_quiet }
 import ./helpers/puzzles { open_crossing }
-import ./helpers/screen { advice }
+import ./helpers/screen { advice, listens, singers }
 import ./helpers/speakers { FakeSpeaker, played }
 import ./speaker { Speaker }
 
@@ -9,7 +9,7 @@ with test_tabs, Speaker = FakeSpeaker {}
 
 test "the whales are listed by name, and each sings its own version" {
   tab = open_crossing()
-  expect tab.texts(css(".singer h2")) == ["The Elder", "Alba", "Coral", "Ember"]
+  expect singers(tab) == ["The Elder", "Alba", "Coral", "Ember"]
   for name in ["The Elder", "Alba", "Coral", "Ember"] { listen(tab, name) }
   expect played() == [
     "The Elder: fall . trill . . growl . .",
@@ -36,7 +36,7 @@ test "listens run out, and neither a reload nor a second tab brings more" {
   listen(other, "Coral")
   tab.reload()
   for each_tab in [tab, other] {
-    expect each_tab.texts(css(".listens")) == ["5 left", "4 left", "0 left", "4 left"]
+    expect listens(each_tab) == ["5 left", "4 left", "0 left", "4 left"]
     expect each_tab.count(css(".pips .spent")) == 5
     expect each_tab.is_disabled("Listen to Coral")
     each_tab.press_in("Listen to Coral", "enter")
@@ -50,7 +50,7 @@ test "three tabs that listen at once share a whale's two listens" {
   listen(tabs[0], "The Elder")
   for tab in tabs { tab.press_in("Listen to Alba", "enter") }
   expect played().size == 3 and tabs.map(tab => tab.is_visible("Hush")) == [true, true, false]
-  expect tabs.all(tab => tab.texts(css(".listens"))[1] == "0 left")
+  expect tabs.all(tab => listens(tab)[1] == "0 left")
 }
 
 test "a tab that hasn't yet heard of another's listens can't spend them again" {
@@ -59,9 +59,9 @@ test "a tab that hasn't yet heard of another's listens can't spend them again" {
   saved = tab.stored(:local, "logbook") else panic("a listen is saved")
   spent = saved.replace(`"heard":["elder"]`, `"heard":["elder","alba","alba"]`)
   tab.store(:local, "logbook", spent, is_heard: false)
-  expect tab.texts(css(".listens"))[1] == "2 left"
+  expect listens(tab)[1] == "2 left"
   tab.click("Listen to Alba")
-  expect played().size == 1 and tab.texts(css(".listens"))[1] == "0 left"
+  expect played().size == 1 and listens(tab)[1] == "0 left"
 }
 
 test "pressing twice, or during a song, spends nothing more" {
@@ -72,7 +72,7 @@ test "pressing twice, or during a song, spends nothing more" {
   expect advice(tab) == "The Elder is singing…"
   expect tab.texts(css(".singing h2")) == ["The Elder"]
   wait_for_quiet(tab)
-  expect tab.texts(css(".listens")) == ["5 left", "4 left", "4 left", "4 left"]
+  expect listens(tab) == ["5 left", "4 left", "4 left", "4 left"]
   expect played().size == 1 and tab.count(css(".singing")) == 0
 }
 
@@ -93,7 +93,7 @@ test "Hush ends a song at once, and its listen stays spent" {
   hushes = Speaker.hush.calls.size
   tab.click("Hush")
   expect Speaker.hush.calls.size == hushes + 1 and tab.count(css(".singing")) == 0
-  expect tab.texts(css(".listens"))[0] == "5 left" and tab.is_enabled("Listen to Alba")
+  expect listens(tab)[0] == "5 left" and tab.is_enabled("Listen to Alba")
 }
 
 test "a browser that makes no sound costs no listen, and the page says so" {
@@ -102,7 +102,7 @@ test "a browser that makes no sound costs no listen, and the page says so" {
   tab.click("Listen to The Elder")
   wait(3s)
   expect advice(tab).starts_with("This browser wouldn't play any sound")
-  expect tab.texts(css(".listens"))[0] == "6 left"
+  expect listens(tab)[0] == "6 left"
   tab.click("Listen to The Elder")
   expect advice(tab) == "The Elder is singing…"
 }
@@ -113,7 +113,7 @@ test "a listen that has been spent is played, even if the browser would now say 
   Speaker.wake.answer_next(each(:unavailable, :timed_out))
   tab.click("Listen to The Elder")
   wait(4s)
-  expect tab.texts(css(".listens"))[0] == "5 left"
+  expect listens(tab)[0] == "5 left"
   expect played().size == 1 and advice(tab) == "The Elder is singing…"
 
   // The refusal meets the next listen instead, before that's spent.
@@ -121,7 +121,7 @@ test "a listen that has been spent is played, even if the browser would now say 
   tab.click("Listen to The Elder")
   wait(4s)
   expect advice(tab).starts_with("This browser wouldn't play any sound")
-  expect tab.texts(css(".listens"))[0] == "5 left" and played().size == 1
+  expect listens(tab)[0] == "5 left" and played().size == 1
 }
 
 test "notes stay with their whale and their sea, through a song and a reload" {
@@ -129,9 +129,9 @@ test "notes stay with their whale and their sea, through a song and a reload" {
   tab.click("Listen to The Elder")
   tab.type("Notes on The Elder", "down 1, wobble 2")
   tab.type("Notes on Alba", "two wobbles")
-  tab.click(css(".title", text: "Kelp Strait"))
+  sail_to(tab, "Kelp Strait")
   expect tab.value("Notes on The Elder") == ""
-  tab.click(css(".title", text: "Lantern Lagoon"))
+  sail_to(tab, "Lantern Lagoon")
   tab.reload()
   expect ["The Elder", "Alba", "Coral"].map(name => tab.value("Notes on {name}"))
     == ["down 1, wobble 2", "two wobbles", ""]

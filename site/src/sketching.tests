@@ -1,6 +1,6 @@
 import test_tabs { css, open_blank_tab, open_tab, role, wait }
-import ./helpers/moves { place_all }
-import ./helpers/screen { on_chart }
+import ./helpers/moves { place_all, sail_to }
+import ./helpers/screen { listens, on_chart, records, singers }
 import ./helpers/sketches { is_unsketched, pick, sketch_of, sketch_the_elder }
 import ./helpers/speakers { FakeSpeaker, played }
 import ./speaker { Speaker }
@@ -13,7 +13,7 @@ const blank = "moan?, ? clicks"
 test "a sketch starts with each of the sea's phrases blank, and the Elder's has no twice" {
   (sea, phrases) = each(("lagoon", 3), ("strait", 3), ("deep", 4), ("ice", 4))
   tab = open_tab("/?sea={sea}&song=13")
-  names = tab.texts(css(".singer h2"))
+  names = singers(tab)
   for name in names {
     expect sketch_of(tab, name) == List<Text>.filled(phrases, blank)
   }
@@ -48,7 +48,7 @@ test "a part follows the Elder's corrections unless it's set, and sketching play
   pick(tab, "Alba's phrase 2, clicks", "Follow the Elder")
   tab.click("Alba's phrase 2, twice")
   expect sketch_of(tab, "Alba") == ["low growl, no clicks", "level hum, 3 clicks", blank]
-  expect tab.texts(css(".listens")) == ["6 left", "4 left", "4 left", "4 left"]
+  expect listens(tab) == ["6 left", "4 left", "4 left", "4 left"]
   expect played().is_empty()
 }
 
@@ -72,9 +72,9 @@ test "a sketch lasts through a reload and another sea, and a link asks before re
   sketched: List<Text> = ["falling cry*, ? clicks", blank, blank]
   tab.reload()
   expect sketch_of(tab, "The Elder") == sketched
-  tab.click(css(".title", text: "Kelp Strait"))
+  sail_to(tab, "Kelp Strait")
   expect is_unsketched(tab)
-  tab.click(css(".title", text: "Lantern Lagoon"))
+  sail_to(tab, "Lantern Lagoon")
   expect sketch_of(tab, "The Elder") == sketched
 
   tab.visit("/?sea=lagoon&song=1")
@@ -84,7 +84,7 @@ test "a sketch lasts through a reload and another sea, and a link asks before re
   tab.click("Open it")
   expect is_unsketched(tab)
   tab.visit(song_13)
-  expect tab.texts(css(".singer h2")) == ["The Elder", "Alba", "Coral", "Ember"]
+  expect singers(tab) == ["The Elder", "Alba", "Coral", "Ember"]
   expect tab.count(css(".practice")) == 0 and is_unsketched(tab)
 }
 
@@ -133,10 +133,10 @@ test "a game from before sketches opens as it was, with nothing sketched" {
   tab = open_blank_tab()
   tab.store(:local, "logbook", old_save.utf8())
   tab.visit("/")
-  expect tab.texts(css(".listens")) == ["5 left", "4 left", "4 left", "4 left"]
+  expect listens(tab) == ["5 left", "4 left", "4 left", "4 left"]
   expect tab.value("Notes on Alba") == "two trills"
   expect on_chart(tab) == ["The Elder at Cradle Bay", "Ember at Glow Reef"]
-  expect tab.texts(css(".record")) == ["1 of 1 solved"]
+  expect records(tab) == ["1 of 1 solved"]
   expect is_unsketched(tab) and tab.count(css(".toast")) == 0
   tab.visit("/?sea=strait&song=13")
   expect tab.count(css(".practice")) == 1 and is_unsketched(tab)

@@ -2,7 +2,7 @@
 import test_tabs { BrowserTab, css, role, wait }
 import ./helpers/moves { listen, place_all, wait_for_quiet }
 import ./helpers/puzzles { open_on_a_phone }
-import ./helpers/screen { advice, announced }
+import ./helpers/screen { advice, announced, expect_ice_ribbons_to_line_up, is_in_sight, listens }
 import ./helpers/sketches { counts, sketch_of, sketch_the_elder }
 import ./helpers/speakers { FakeSpeaker, played }
 import ./speaker { Speaker }
@@ -10,11 +10,6 @@ import ./speaker { Speaker }
 with test_tabs, Speaker = FakeSpeaker {}
 
 const coral = css("[aria-label='Sketch of Coral']")
-
-fn is_clear_of_the_prompt(tab: BrowserTab, target: Str) -> Bool {
-  box = tab.bounding_box(target)
-  box.y >= 0.0 and box.y + box.height <= tab.bounding_box(css(".prompt")).y
-}
 
 fn tap_choice(tab: BrowserTab, part: Str, choice: Str) {
   tab.tap(part)
@@ -36,7 +31,7 @@ test "the longest song can be sketched as it's sung, without scrolling or a word
 
   tab.tap("Listen to Coral")
   wait(400ms)
-  expect is_clear_of_the_prompt(tab, "Listen to Coral") and is_clear_of_the_prompt(tab, coral)
+  expect is_in_sight(tab, "Listen to Coral") and is_in_sight(tab, coral)
   (parts, hushes) = (tab.bounding_boxes(css(".part")), Speaker.hush.calls.size)
   always(
     () => announced(tab).is_empty() and tab.bounding_boxes(css(".part")) == parts,
@@ -60,17 +55,14 @@ test "the longest song can be sketched as it's sung, without scrolling or a word
     "high trill*, no clicks*",
     "falling cry, 2 clicks, twice*",
   ]
-  expect counts(tab, ["Coral"]) == ["6 changes"] and tab.texts(css(".listens"))[3] == "1 left"
+  expect counts(tab, ["Coral"]) == ["6 changes"] and listens(tab)[3] == "1 left"
   expect not tab.overflows_horizontally(css("html, .singer, .part"))
 
   place_all(tab, ["Gale", "Alba", "Fathom", "Ember", "Brine", "Coral"])
   tab.click("Reveal")
   expect tab.texts(css(".hearing")) == List<Text>.filled(2, "You heard every phrase right.")
   expect not tab.overflows_horizontally(css("html, .reveal"))
-  for phrase in 1..=4 {
-    moans = tab.bounding_boxes(css(".phrase:nth-child({phrase}) .mark:first-of-type .moan"))
-    expect moans.size == 7 and moans.all(box => box.x.is_near(moans[0].x, 2.0))
-  }
+  expect_ice_ribbons_to_line_up(tab)
 }
 
 test "a listen brings its sketch onto the screen, but not under a second press" {
@@ -80,9 +72,9 @@ test "a listen brings its sketch onto the screen, but not under a second press" 
   tab.tap("Listen to The Elder")
   wait(200ms)
   expect tab.bounding_box(elder) == before
-  expect not is_clear_of_the_prompt(tab, elder)
+  expect not is_in_sight(tab, elder)
   wait(200ms)
-  expect is_clear_of_the_prompt(tab, "Listen to The Elder") and is_clear_of_the_prompt(tab, elder)
+  expect is_in_sight(tab, "Listen to The Elder") and is_in_sight(tab, elder)
 }
 
 // Coral's level hum has its click until 4.9 seconds, and her trill begins at 5.3.
@@ -97,9 +89,9 @@ test "the last listen can be paused, with the bar's buttons and the whole sketch
   Speaker.time_played.answer_next(5100ms)
   tab.tap("Pause")
   wait(1m)
-  expect advice(tab) == "Coral is waiting…" and tab.texts(css(".listens"))[3] == "0 left"
+  expect advice(tab) == "Coral is waiting…" and listens(tab)[3] == "0 left"
   expect tab.bounding_boxes(css(".prompt, .prompt button, .part")) == singing
-  expect is_clear_of_the_prompt(tab, coral) and not tab.overflows_horizontally(css("html, .prompt"))
+  expect is_in_sight(tab, coral) and not tab.overflows_horizontally(css("html, .prompt"))
   boxes = [css(".prompt p"), "Go on", "Hush", "Reveal"].map(target => tab.bounding_box(target))
   expect boxes.all(
     box => box.x >= 0.0 and box.x + box.width <= 360.0 and box.y + box.height <= 740.0
@@ -121,7 +113,7 @@ test "a whale that waits has no rings, and the keyboard reaches Pause without mo
   before = tab.bounding_box(elder)
   tab.press_in("Pause", "enter")
   expect advice(tab) == "The Elder is waiting…" and tab.count(css(".ring")) == 0
-  expect tab.bounding_box(elder) == before and is_clear_of_the_prompt(tab, elder)
+  expect tab.bounding_box(elder) == before and is_in_sight(tab, elder)
 }
 
 test "all of a list's choices can be pressed, even when it opens from the middle of the screen" {
