@@ -1,5 +1,5 @@
 import test_tabs { css, open_tab, wait }
-import ./helpers/moves { open_guide, place_all }
+import ./helpers/moves { open_guide, place_and_reveal }
 import ./helpers/puzzles { open_crossing }
 import ./helpers/screen { advice, listens, singers }
 import ./helpers/speakers { FakeSpeaker }
@@ -67,7 +67,6 @@ test "nothing that a person might press breaks the page" with Speaker = FakeSpea
 test "nothing that a person might press after the reveal breaks it" with Speaker = FakeSpeaker {} {
   set_time_limit(120s)
   tab = open_crossing()
-  place_all(tab, ["Alba", "Ember", "Coral"])
-  tab.click("Reveal")
+  place_and_reveal(tab, ["Alba", "Ember", "Coral"])
   tab.run_random_steps(60)
 }

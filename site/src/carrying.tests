@@ -1,6 +1,6 @@
 import test_tabs { BrowserTab, css, wait }
 import ./helpers/moves { place_all }
-import ./helpers/puzzles { open_crossing }
+import ./helpers/puzzles { lagoon_13, open_crossing }
 import ./helpers/screen { on_chart, token }
 import ./helpers/speakers { FakeSpeaker }
 import ./speaker { Speaker }
@@ -68,7 +68,7 @@ test "a finger moves a whale, unless its touch is interrupted" {
 
 test "nothing can be dragged after the reveal" {
   tab = open_crossing()
-  place_all(tab, ["Ember", "Alba", "Coral"])
+  place_all(tab, lagoon_13.route)
   expect tab.count(css(".token .movable")) == 3
   tab.click("Reveal")
   expect tab.count(css(".token .movable")) == 0

@@ -2,7 +2,7 @@
 import test_tabs { BrowserTab, becomes_true, css, wait }
 import ./helpers/moves { place_all }
 import ./helpers/pointers { Point, Pointer, middle_of, scroll_page_to, scrolled, swipe }
-import ./helpers/puzzles { open_on_a_phone, route_of_song_77 }
+import ./helpers/puzzles { ice_77, open_ice_77_on_a_phone }
 import ./helpers/screen { advice, on_chart, token }
 import ./helpers/speakers { FakeSpeaker, played }
 import ./speaker { Speaker }
@@ -10,8 +10,8 @@ import ./speaker { Speaker }
 with test_tabs, Speaker = FakeSpeaker {}
 
 fn with_every_whale_placed() -> BrowserTab {
-  tab = open_on_a_phone()
-  place_all(tab, route_of_song_77)
+  tab = open_ice_77_on_a_phone()
+  place_all(tab, ice_77.route)
   scroll_page_to(tab, 0.0)
   wait(1s)
   tab
@@ -68,7 +68,7 @@ test "whatever a swipe starts on, it scrolls, and changes neither the game nor w
     "Hush",
     "Reveal",
   ]
-  for target in route_of_song_77.map(name => token(name)) + elsewhere {
+  for target in ice_77.route.map(name => token(name)) + elsewhere {
     start = if target == "Put Alba at stop 1" { 400.0 } else { 150.0 }
     scroll_page_to(tab, start)
     from = middle_of(tab, target)
@@ -106,7 +106,7 @@ const middle = Point { x: 180.0, y: 370.0 }
 test "the farthest whale can be carried to the chart, and the page stops away from its edge" {
   set_time_limit(120s)
   pointer = each(Pointer.finger, Pointer.mouse)
-  tab = open_on_a_phone()
+  tab = open_ice_77_on_a_phone()
   lift_from_card(tab, pointer, "Gale")
   pointer.move_to(tab, top_edge)
   expect becomes_true(5s, () => is_chart_in_sight(tab))
@@ -129,9 +129,9 @@ test "the farthest whale can be carried to the chart, and the page stops away fr
 test "every whale can be carried to a stop, on a phone that's held either way" {
   set_time_limit(120s)
   (pointer, width, height) = each((Pointer.finger, 360, 740), (Pointer.mouse, 740, 360))
-  tab = open_on_a_phone()
+  tab = open_ice_77_on_a_phone()
   tab.resize(width, height)
-  for index, name in route_of_song_77 {
+  for index, name in ice_77.route {
     tab.scroll_by(css("html"), 0.0, middle_of(tab, portrait(name)).y - 180.0)
     lift(tab, pointer, portrait(name))
     pointer.move_to(tab, top_edge)
@@ -148,7 +148,7 @@ type Ending = move_away | let_go | escape | interruption
 test "the page scrolls toward either edge, and stops however the hold ends" {
   set_time_limit(120s)
   (pointer, edge) = each((Pointer.finger, 20.0), (Pointer.finger, 720.0), (Pointer.mouse, 720.0))
-  tab = open_on_a_phone()
+  tab = open_ice_77_on_a_phone()
   for ending in Ending.all {
     if ending == :interruption and pointer == :mouse { continue }
     lift_from_card(tab, pointer, "Ember")
@@ -172,7 +172,7 @@ test "the page scrolls toward either edge, and stops however the hold ends" {
 
 test "a whale lands on the stop that has been scrolled under her, which is marked first" {
   pointer = each(Pointer.finger, Pointer.mouse)
-  tab = open_on_a_phone()
+  tab = open_ice_77_on_a_phone()
   lift_from_card(tab, pointer, "Coral")
   pointer.move_to(tab, Point { x: stop(tab, 3).x, y: 30.0 })
   for _ in 0..150 {

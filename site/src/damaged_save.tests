@@ -1,6 +1,7 @@
 // What the player is told when her saved game can't be read.
 import test_tabs { BrowserTab, css, open_tab, wait }
-import ./helpers/moves { listen, place_all, sail_to }
+import ./helpers/moves { listen, place_and_reveal, sail_to }
+import ./helpers/puzzles { lagoon_1, lagoon_13 }
 import ./helpers/screen { listens }
 import ./helpers/speakers { FakeSpeaker }
 import ./speaker { Speaker }
@@ -11,17 +12,16 @@ fn messages(tab: BrowserTab) -> Int {
   tab.count(css(".toast"), showing: "Your saved game couldn't be read, so this is a new one.")
 }
 
-// Returns a tab that has solved a song, and the text that it saved.
-fn solved() -> (BrowserTab, Text) {
-  tab = open_tab("/?sea=lagoon&song=13")
-  place_all(tab, ["Ember", "Alba", "Coral"])
-  tab.click("Reveal")
+// Opens a game that has a record to lose, and returns the text that it saved too.
+fn open_game_with_a_record() -> (BrowserTab, Text) {
+  tab = open_tab(lagoon_13.link)
+  place_and_reveal(tab, lagoon_13.route)
   tab.click("Hush")
   (tab, tab.stored(:local, "logbook") else panic("a reveal is saved"))
 }
 
 test "a save that was cut short brings a message, which stays until it's dismissed" {
-  (tab, saved) = solved()
+  (tab, saved) = open_game_with_a_record()
   cut = saved.first_bytes(saved.size - 20)
   tab.store(:local, "logbook", cut, is_heard: false)
   tab.reload()
@@ -54,7 +54,7 @@ fn meet_damage(tab: BrowserTab, damaged: Str, meeting: Meeting) {
   tab.store(:local, "logbook", damaged, is_heard: meeting == :other_tab)
   match meeting {
     :reload => tab.reload()
-    :link => tab.visit("/?sea=lagoon&song=1")
+    :link => tab.visit(lagoon_1.link)
     :other_tab => wait(100ms)
     :move => tab.paste("Notes on The Elder", "fall 1")
     :change_of_sea => sail_to(tab, "Kelp Strait")
@@ -64,7 +64,7 @@ fn meet_damage(tab: BrowserTab, damaged: Str, meeting: Meeting) {
 
 test "however a save is damaged and found, the player keeps her game or is told that it has gone" {
   set_time_limit(120s)
-  (tab, saved) = solved()
+  (tab, saved) = open_game_with_a_record()
   damaged: Text =
     each("", "null", saved[..saved.size - 1], saved.replace(`"solved":1`, `"solved":2`))
   meeting = Meeting.all[each(0..Meeting.all.size)]
@@ -81,7 +81,7 @@ test "however a save is damaged and found, the player keeps her game or is told 
 }
 
 test "the message stays dismissed while the new game can't be saved" {
-  (tab, _) = solved()
+  (tab, _) = open_game_with_a_record()
   meet_damage(tab, "cut", :reload)
   tab.set_storage_full(true)
   tab.click("Dismiss")
@@ -90,7 +90,7 @@ test "the message stays dismissed while the new game can't be saved" {
 }
 
 test "a second damaged save brings the message again" {
-  (tab, _) = solved()
+  (tab, _) = open_game_with_a_record()
   meet_damage(tab, "cut", :reload)
   tab.click("Dismiss")
   listen(tab, "The Elder")

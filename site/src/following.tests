@@ -1,23 +1,16 @@
 // How the page scrolls while the reveal plays, in the Long Ice's song 77.
 import test_tabs { BrowserTab, becomes_true, css, wait }
-import ./helpers/moves { place_all, wait_for_quiet }
+import ./helpers/moves { place_and_reveal, wait_for_quiet }
 import ./helpers/pointers { Point, middle_of, scrolled, swipe }
-import ./helpers/puzzles { open_on_a_phone, route_of_song_77 }
+import ./helpers/puzzles { ice_77, open_ice_77_on_a_phone }
 import ./helpers/screen { advice, is_in_sight }
 import ./helpers/speakers { FakeSpeaker, played }
 import ./speaker { Speaker }
 
 with test_tabs, Speaker = FakeSpeaker {}
 
-fn revealed() -> BrowserTab {
-  tab = open_on_a_phone()
-  place_all(tab, route_of_song_77)
-  tab.tap("Reveal")
-  tab
-}
-
 fn wait_for_change(tab: BrowserTab, stop: Int) {
-  caption = "Before: the phrase as {route_of_song_77[stop - 1]} learned it."
+  caption = "Before: the phrase as {ice_77.route[stop - 1]} learned it."
   expect becomes_true(30s, () => advice(tab) == caption)
 }
 
@@ -33,12 +26,13 @@ fn expect_to_stay_until_quiet(tab: BrowserTab) {
   place = scrolled(tab)
   always(() => scrolled(tab) == place, () => wait_for_quiet(tab))
   voices = played().map(it => Text(it.cut(':').0))
-  expect voices == List.filled_by(12, index => Text(route_of_song_77[index / 2]))
+  expect voices == List.filled_by(12, index => Text(ice_77.route[index / 2]))
 }
 
 test "the page stays where it's scrolled to, and follows the changes again at Every change" {
   set_time_limit(120s)
-  tab = revealed()
+  tab = open_ice_77_on_a_phone()
+  place_and_reveal(tab, ice_77.route, pointer: :finger)
   wait_for_change(tab, 2)
   wait(500ms)
   swipe(tab, Point { x: 180.0, y: 300.0 }, 0.0, 300.0)
@@ -68,7 +62,8 @@ fn Scroll.perform(self, tab: BrowserTab) {
 test "however and whenever the player scrolls, nothing moves the page, and the changes play on" {
   set_time_limit(120s)
   (scroll, time) = (Scroll.all[each(0..7)], each(100ms, 11s))
-  tab = revealed()
+  tab = open_ice_77_on_a_phone()
+  place_and_reveal(tab, ice_77.route, pointer: :finger)
   wait(time)
   scroll.perform(tab)
   expect_to_stay_until_quiet(tab)
@@ -76,7 +71,8 @@ test "however and whenever the player scrolls, nothing moves the page, and the c
 
 test "the page goes on following after a press, a key or a turn of the phone that isn't a scroll" {
   set_time_limit(120s)
-  tab = revealed()
+  tab = open_ice_77_on_a_phone()
+  place_and_reveal(tab, ice_77.route, pointer: :finger)
   wait_for_change(tab, 2)
   match each(0..3) {
     0 => tab.tap(css("#version-2 h3"))
@@ -90,7 +86,8 @@ test "the page goes on following after a press, a key or a turn of the phone tha
 // There, the page is moved whenever the bar's words get shorter.
 test "Every change follows from the foot of the page" {
   set_time_limit(120s)
-  tab = revealed()
+  tab = open_ice_77_on_a_phone()
+  place_and_reveal(tab, ice_77.route, pointer: :finger)
   wait(1s)
   tab.tap("Hush")
   tab.resize(340, 740)
@@ -100,7 +97,8 @@ test "Every change follows from the foot of the page" {
 }
 
 test "a change that's asked for after the tour is brought into view, though the player has scrolled" {
-  tab = revealed()
+  tab = open_ice_77_on_a_phone()
+  place_and_reveal(tab, ice_77.route, pointer: :finger)
   wait(1s)
   Scroll.wheel.perform(tab)
   tab.tap("Hush")

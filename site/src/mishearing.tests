@@ -1,17 +1,16 @@
 // What the reveal says of each sketch.
 import test_tabs { BrowserTab, css, open_tab, wait }
-import ./helpers/moves { place_all, wait_for_quiet }
+import ./helpers/moves { place_all, place_and_reveal, wait_for_quiet }
+import ./helpers/puzzles { ice_77, lagoon_13 }
 import ./helpers/screen { advice, expect_ice_ribbons_to_line_up }
 import ./helpers/sketches {
-  counts, elder_of_song_13, pick, route_lines, sketch_song_13, sketch_the_elder,
+  counts, elder_of_lagoon_13, pick, route_lines, sketch_lagoon_13, sketch_the_elder,
 }
 import ./helpers/speakers { FakeSpeaker, played }
 import ./speaker { Speaker }
 
 with test_tabs, Speaker = FakeSpeaker {}
 
-const song_13 = "/?sea=lagoon&song=13"
-const route: List<Str> = ["Ember", "Alba", "Coral"]
 const all_right = "You heard every phrase right."
 
 // All that the rows of the Elder, Ember, Alba and Coral say of their sketches.
@@ -20,16 +19,15 @@ fn rows(tab: BrowserTab) -> List<Text> {
 }
 
 test "right sketches are said to be right, in every row" {
-  tab = open_tab(song_13)
-  sketch_song_13(tab)
-  place_all(tab, route)
-  tab.click("Reveal")
+  tab = open_tab(lagoon_13.link)
+  sketch_lagoon_13(tab)
+  place_and_reveal(tab, lagoon_13.route)
   expect rows(tab) == List<Text>.filled(4, all_right) and tab.count(css(".hearing button")) == 0
 }
 
 test "sketches that fit a wrong route are corrected, and a button plays both phrases" {
-  tab = open_tab(song_13)
-  sketch_song_13(tab, first: "Alba", second: "Ember")
+  tab = open_tab(lagoon_13.link)
+  sketch_lagoon_13(tab, first: "Alba", second: "Ember")
   place_all(tab, ["Alba", "Ember", "Coral"])
   expect route_lines(tab) == ["Your sketches fit this route."]
   tab.click("Reveal")
@@ -56,12 +54,11 @@ test "sketches that fit a wrong route are corrected, and a button plays both phr
 }
 
 test "a part that follows the Elder's counts, but an unsketched whale gets nothing" {
-  tab = open_tab(song_13)
-  sketch_the_elder(tab, elder_of_song_13)
+  tab = open_tab(lagoon_13.link)
+  sketch_the_elder(tab, elder_of_lagoon_13)
   pick(tab, "Alba's phrase 2, clicks", "1 click")
   for name in ["Alba", "Ember", "Coral", "Coral"] { tab.click("{name}'s phrase 2, twice") }
-  place_all(tab, route)
-  tab.click("Reveal")
+  place_and_reveal(tab, lagoon_13.route)
   expect rows(tab) == [
     all_right,
     "Phrase 2: you heard high trill and 2 clicks, twice. It was high trill and 1 click.",
@@ -71,12 +68,12 @@ test "a part that follows the Elder's counts, but an unsketched whale gets nothi
 }
 
 test "a phrase with a blank moan or blank clicks is skipped" {
-  tab = open_tab(song_13)
+  tab = open_tab(lagoon_13.link)
   sketch_the_elder(tab, [("rising whoop", "1 click")])
   pick(tab, "The Elder's phrase 2, moan", "level hum")
   pick(tab, "Ember's phrase 2, clicks", "no clicks")
-  place_all(tab, route)
-  expect counts(tab, route) == ["", "", ""] and route_lines(tab).is_empty()
+  place_all(tab, lagoon_13.route)
+  expect counts(tab, lagoon_13.route) == ["", "", ""] and route_lines(tab).is_empty()
   tab.click("Reveal")
   first = "Phrase 1: you heard rising whoop and 1 click. It was falling cry and 1 click."
   second = "Phrase 2: you heard level hum and no clicks. It was high trill and 1 click."
@@ -88,23 +85,20 @@ test "a phrase with a blank moan or blank clicks is skipped" {
 }
 
 test "a sketch that's right as far as it goes is neither corrected nor praised" {
-  tab = open_tab(song_13)
-  sketch_the_elder(tab, elder_of_song_13[..2])
+  tab = open_tab(lagoon_13.link)
+  sketch_the_elder(tab, elder_of_lagoon_13[..2])
   pick(tab, "The Elder's phrase 3, clicks", "3 clicks")
-  place_all(tab, route)
-  tab.click("Reveal")
+  place_and_reveal(tab, lagoon_13.route)
   expect rows(tab) == ["", "", "", ""]
 }
 
 test "with every phrase of the largest sea wrong, all are listed and the ribbons still line up" {
   set_time_limit(120s)
-  tab = open_tab("/?sea=ice&song=77")
+  tab = open_tab(ice_77.link)
   tab.resize(each(360, 1280), 740)
   sketch_the_elder(tab, List.filled(4, ("arching wail", "3 clicks")))
-  names = ["Gale", "Alba", "Fathom", "Ember", "Brine", "Coral"]
-  for name in names { tab.click("{name}'s phrase 3, twice") }
-  place_all(tab, names)
-  tab.click("Reveal")
+  for name in ice_77.route { tab.click("{name}'s phrase 3, twice") }
+  place_and_reveal(tab, ice_77.route)
   expect tab.count(css(".hearing button")) == 28
   expect not tab.overflows_horizontally(css("html, .reveal, .version, .hearing"))
   expect_ice_ribbons_to_line_up(tab)

@@ -1,14 +1,13 @@
 // Pausing a listen. test/pausing.mjs hears the same from the real speaker.
 import test_tabs { BrowserTab, css, open_tab, wait }
 import ./helpers/moves { listen, open_guide, place_all, sail_to, wait_for_quiet }
+import ./helpers/puzzles { lagoon_13 }
 import ./helpers/screen { advice, announced, buttons, listens }
 import ./helpers/sketches { pick, sketch_of }
 import ./helpers/speakers { TimedSpeaker, played, sung }
 import ./speaker { Speaker }
 
 with test_tabs, Speaker = TimedSpeaker {}
-
-const song_13 = "/?sea=lagoon&song=13"
 
 fn pause_after_the_first_phrase(tab: BrowserTab) {
   tab.click("Listen to The Elder")
@@ -17,7 +16,7 @@ fn pause_after_the_first_phrase(tab: BrowserTab) {
 }
 
 test "a whale waits for as long as it takes, and goes on for no listen" {
-  tab = open_tab(song_13)
+  tab = open_tab(lagoon_13.link)
   pause_after_the_first_phrase(tab)
   wait(each(1m, 24h))
   expect sung() == ["The Elder: fall ."] and advice(tab) == "The Elder is waiting…"
@@ -30,7 +29,7 @@ test "a whale waits for as long as it takes, and goes on for no listen" {
 }
 
 test "work that's done in a pause is kept, nothing is announced, and the button keeps the focus" {
-  tab = open_tab(song_13)
+  tab = open_tab(lagoon_13.link)
   tab.click("Listen to The Elder")
   always(
     () => announced(tab).is_empty(),
@@ -63,7 +62,7 @@ test "work that's done in a pause is kept, nothing is announced, and the button 
 }
 
 test "nothing else plays while a whale waits, and Hush ends her listen" {
-  tab = open_tab(song_13)
+  tab = open_tab(lagoon_13.link)
   pause_after_the_first_phrase(tab)
   for name in ["Alba", "The Elder"] { tab.press_in("Listen to {name}", "enter") }
   open_guide(tab)
@@ -83,7 +82,7 @@ test "nothing else plays while a whale waits, and Hush ends her listen" {
 }
 
 test "a reload or a visit to another sea ends a paused listen, which stays spent" {
-  tab = open_tab(song_13)
+  tab = open_tab(lagoon_13.link)
   pause_after_the_first_phrase(tab)
   tab.reload()
   wait(10s)
@@ -96,8 +95,8 @@ test "a reload or a visit to another sea ends a paused listen, which stays spent
 }
 
 test "Reveal ends a paused listen, and its changes can't be paused" {
-  tab = open_tab(song_13)
-  place_all(tab, ["Ember", "Alba", "Coral"])
+  tab = open_tab(lagoon_13.link)
+  place_all(tab, lagoon_13.route)
   pause_after_the_first_phrase(tab)
   tab.click("Reveal")
   always(() => buttons(tab).size == 1, () => wait_for_quiet(tab))
@@ -115,8 +114,8 @@ test "Reveal ends a paused listen, and its changes can't be paused" {
 }
 
 test "a reveal in another tab ends a paused listen, and takes Pause from one that's being sung" {
-  (tab, other) = (open_tab(song_13), open_tab("/"))
-  place_all(other, ["Ember", "Alba", "Coral"])
+  (tab, other) = (open_tab(lagoon_13.link), open_tab("/"))
+  place_all(other, lagoon_13.route)
   pause_after_the_first_phrase(tab)
   is_waiting = each(true, false)
   wait(1s)
@@ -127,7 +126,7 @@ test "a reveal in another tab ends a paused listen, and takes Pause from one tha
 }
 
 test "a pause in the middle of a moan waits for its clicks, and one in the last phrase still waits" {
-  tab = open_tab(song_13)
+  tab = open_tab(lagoon_13.link)
   tab.click("Listen to The Elder")
   for time in [800ms, 800ms, 800ms] {
     wait(time)
@@ -142,8 +141,8 @@ test "a pause in the middle of a moan waits for its clicks, and one in the last 
 }
 
 test "a listen that's ended just after Go on never goes on" {
-  tab = open_tab(song_13)
-  place_all(tab, ["Ember", "Alba", "Coral"])
+  tab = open_tab(lagoon_13.link)
+  place_all(tab, lagoon_13.route)
   tab.click("Listen to The Elder")
   wait(800ms)
   tab.click("Pause")
@@ -155,7 +154,7 @@ test "a listen that's ended just after Go on never goes on" {
 }
 
 test "if the sound won't start again, the page says so and the whale goes on waiting" {
-  tab = open_tab(song_13)
+  tab = open_tab(lagoon_13.link)
   pause_after_the_first_phrase(tab)
   Speaker.wake.answer_next(each(:unavailable, :timed_out))
   tab.click("Go on")
@@ -178,7 +177,7 @@ type Gaps = List<u8> where it.size <= 12
 
 test "however Pause and Go on are pressed, the whole song is sung once" (gaps: Gaps) {
   set_time_limit(120s)
-  tab = open_tab(song_13)
+  tab = open_tab(lagoon_13.link)
   tab.click("Listen to The Elder")
   tab.click("Hush")
   tab.click("Listen to Alba")
@@ -196,6 +195,6 @@ test "however Pause and Go on are pressed, the whole song is sung once" (gaps: G
 }
 
 test "a song that isn't paused is played in one piece" {
-  listen(open_tab(song_13), "The Elder")
+  listen(open_tab(lagoon_13.link), "The Elder")
   expect played() == ["The Elder: fall . trill . . growl . ."] and Speaker.stop_at.calls.is_empty()
 }

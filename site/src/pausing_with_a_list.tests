@@ -3,7 +3,7 @@ import random
 import test_tabs { BrowserTab, css, open_tab, role, wait }
 import ./helpers/moves { wait_for_quiet }
 import ./helpers/pointers { Point, Pointer, middle_of, scrolled }
-import ./helpers/puzzles { open_on_a_phone, song_77 }
+import ./helpers/puzzles { ice_77, open_ice_77_on_a_phone }
 import ./helpers/screen { advice, listens }
 import ./helpers/sketches { is_unsketched }
 import ./helpers/speakers { TimedSpeaker, played, sung }
@@ -25,7 +25,7 @@ fn open_list(tab: BrowserTab, pointer: Pointer, part: Str) {
 }
 
 fn listen_for_a_second(pointer: Pointer) -> BrowserTab {
-  tab = if pointer == :finger { open_on_a_phone() } else { open_tab(song_77) }
+  tab = if pointer == :finger { open_ice_77_on_a_phone() } else { open_tab(ice_77.link) }
   tab.click("Listen to The Elder")
   wait(1s)
   tab

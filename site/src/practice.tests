@@ -1,70 +1,62 @@
 // A song that has been played before is practice.
 import test_tabs { BrowserTab, css, open_blank_tab, open_tab }
-import ./helpers/moves { listen, place_all }
+import ./helpers/moves { listen, place_all, place_and_reveal }
+import ./helpers/puzzles { lagoon_1, lagoon_13 }
 import ./helpers/screen { listens, on_chart, records }
 import ./helpers/speakers { FakeSpeaker }
 import ./speaker { Speaker }
 
 with test_tabs, Speaker = FakeSpeaker {}
 
-const song_13 = "/?sea=lagoon&song=13"
-const song_1 = "/?sea=lagoon&song=1"
-const route_13: List<Str> = ["Ember", "Alba", "Coral"]
-const route_1: List<Str> = ["Brine", "Fathom", "Gale"]
 const all_listens: List<Text> = ["6 left", "4 left", "4 left", "4 left"]
 
 fn is_practice(tab: BrowserTab) -> Bool {
   tab.is_visible("Practice: you've played this song before, so it won't count.")
 }
 
-fn guess(tab: BrowserTab, route: [Str]) {
-  place_all(tab, route)
-  tab.click("Reveal")
-}
-
 test "a song that has been revealed doesn't count again" {
-  tab = open_tab(song_13)
-  guess(tab, ["Alba", "Ember", "Coral"])
+  tab = open_tab(lagoon_13.link)
+  place_and_reveal(tab, ["Alba", "Ember", "Coral"])
   expect records(tab) == ["0 of 1 solved"] and not is_practice(tab)
 
   tab.click("New song")
   tab.reload()
-  tab.visit(song_13)
+  tab.visit(lagoon_13.link)
   expect listens(tab) == all_listens and is_practice(tab)
-  guess(tab, route_13)
+  place_and_reveal(tab, lagoon_13.route)
   expect tab.texts(css("#verdict")) == ["You followed the song all the way"]
   expect records(tab) == ["0 of 1 solved"] and is_practice(tab)
 
-  tab.visit(song_1)
+  tab.visit(lagoon_1.link)
   expect not is_practice(tab)
-  guess(tab, route_1)
+  place_and_reveal(tab, lagoon_1.route)
   expect records(tab) == ["1 of 2 solved"] and not is_practice(tab)
 }
 
 test "a song that was given up after a listen gets its listens back, but doesn't count" {
-  tab = open_tab(song_13)
+  tab = open_tab(lagoon_13.link)
   listen(tab, "The Elder")
-  tab.visit(song_1)
+  tab.visit(lagoon_1.link)
   tab.click("Open it")
-  tab.visit(song_13)
+  tab.visit(lagoon_13.link)
   expect listens(tab) == all_listens and is_practice(tab)
-  guess(tab, route_13)
+  place_and_reveal(tab, lagoon_13.route)
   expect records(tab).is_empty()
 
-  tab.visit(song_1)
-  guess(tab, route_1)
+  tab.visit(lagoon_1.link)
+  place_and_reveal(tab, lagoon_1.route)
   expect records(tab) == ["1 of 1 solved"]
 }
 
 test "a song that was given up unheard still counts, and so does its number in another sea" {
-  tab = open_tab(song_13)
+  tab = open_tab(lagoon_13.link)
   tab.type("Notes on Ember", "first?")
   tab.click("Put Ember at stop 1")
-  tab.visit(song_1)
+  tab.visit(lagoon_1.link)
   tab.click("Open it")
-  tab.visit(song_13)
+  tab.visit(lagoon_13.link)
   expect not is_practice(tab)
-  guess(tab, route_13)
+  place_and_reveal(tab, lagoon_13.route)
   expect records(tab) == ["1 of 1 solved"] and not is_practice(tab)
 
   tab.click("New song")
@@ -73,29 +65,29 @@ test "a song that was given up unheard still counts, and so does its number in a
 }
 
 test "a practice round starts afresh, and its own link then changes nothing" {
-  tab = open_tab(song_13)
+  tab = open_tab(lagoon_13.link)
   listen(tab, "The Elder")
   tab.type("Notes on Ember", "first?")
-  guess(tab, route_13)
+  place_and_reveal(tab, lagoon_13.route)
   saved = tab.stored(:local, "logbook")
-  tab.visit(song_13)
+  tab.visit(lagoon_13.link)
   expect tab.stored(:local, "logbook") == saved and not is_practice(tab)
 
   tab.click("New song")
-  tab.visit(song_13)
+  tab.visit(lagoon_13.link)
   expect on_chart(tab) == ["The Elder at Cradle Bay"] and tab.value("Notes on Ember") == ""
   listen(tab, "The Elder")
-  tab.visit(song_13)
+  tab.visit(lagoon_13.link)
   expect listens(tab)[0] == "5 left" and is_practice(tab)
 }
 
 test "a tab that hasn't yet heard that its song was revealed can't count it again" {
-  (behind, other) = (open_tab(song_13), open_tab(song_13, browser: "other"))
-  place_all(behind, route_13)
-  guess(other, route_13)
+  (behind, other) = (open_tab(lagoon_13.link), open_tab(lagoon_13.link, browser: "other"))
+  place_all(behind, lagoon_13.route)
+  place_and_reveal(other, lagoon_13.route)
   other.click("New song")
-  other.visit(song_13)
-  place_all(other, route_13)
+  other.visit(lagoon_13.link)
+  place_all(other, lagoon_13.route)
   behind.store(:local, "logbook", other.stored(:local, "logbook"), is_heard: false)
   behind.click("Reveal")
   expect records(behind) == ["1 of 1 solved"] and is_practice(behind)
@@ -117,9 +109,9 @@ test "a game from before practice opens on its reveal, and remembers that song" 
   expect tab.texts(css("#verdict")) == ["You followed the song all the way"]
   expect records(tab) == ["1 of 1 solved"] and not is_practice(tab)
   tab.click("New song")
-  tab.visit(song_13)
+  tab.visit(lagoon_13.link)
   expect is_practice(tab)
-  guess(tab, route_13)
+  place_and_reveal(tab, lagoon_13.route)
   expect records(tab) == ["1 of 1 solved"]
 }
 

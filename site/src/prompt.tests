@@ -1,7 +1,7 @@
 // What a screen reader is given to announce.
 import test_tabs { BrowserTab, open_tab, wait }
-import ./helpers/moves { listen, open_guide, place_all, wait_for_quiet }
-import ./helpers/puzzles { open_crossing }
+import ./helpers/moves { listen, open_guide, place_all, place_and_reveal, wait_for_quiet }
+import ./helpers/puzzles { lagoon_13, open_crossing }
 import ./helpers/screen { advice, announced }
 import ./helpers/sketches { pick }
 import ./helpers/speakers { FakeSpeaker }
@@ -23,7 +23,7 @@ test "a listen is shown but not announced, and the advice after it is" {
 
 test "the reveal's captions are announced" {
   tab = open_crossing()
-  place_all(tab, ["Ember", "Alba", "Coral"])
+  place_all(tab, lagoon_13.route)
   tab.click("Listen to The Elder")
   tab.click("Reveal")
   expect announced(tab) == ["Before: the phrase as Ember learned it."]
@@ -51,10 +51,7 @@ fn do_meanwhile(tab: BrowserTab, other: BrowserTab, meanwhile: Meanwhile) {
       open_guide(tab)
       tab.click("Back to the sea")
     }
-    :reveal_elsewhere => {
-      place_all(other, ["Ember", "Alba", "Coral"])
-      other.click("Reveal")
-    }
+    :reveal_elsewhere => { place_and_reveal(other, lagoon_13.route) }
   }
 }
 

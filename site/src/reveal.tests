@@ -1,18 +1,11 @@
-import test_tabs { BrowserTab, becomes_true, css, wait }
-import ./helpers/moves { listen, place_all, wait_for_quiet }
-import ./helpers/puzzles { open_crossing }
+import test_tabs { becomes_true, css, wait }
+import ./helpers/moves { listen, place_all, place_and_reveal, wait_for_quiet }
+import ./helpers/puzzles { ice_13, lagoon_13, open_crossing }
 import ./helpers/screen { advice, expect_ice_ribbons_to_line_up, listens, on_chart }
 import ./helpers/speakers { FakeSpeaker, played }
 import ./speaker { Speaker }
 
 with test_tabs, Speaker = FakeSpeaker {}
-
-fn revealed(guess: [Str]) -> BrowserTab {
-  tab = open_crossing()
-  place_all(tab, guess)
-  tab.click("Reveal")
-  tab
-}
 
 fn in_ribbon(row: Int, selector: Str) -> Text { css(".version:nth-child({row}) {selector}") }
 
@@ -34,11 +27,14 @@ test "the verdict counts the whales that are at their true stops" {
     (["Ember", "Coral", "Alba"], "You got 1 of 3 whales right"),
     (["Alba", "Coral", "Ember"], "The song went another way"),
   )
-  expect revealed(guess).texts(css("#verdict")) == [verdict]
+  tab = open_crossing()
+  place_and_reveal(tab, guess)
+  expect tab.texts(css("#verdict")) == [verdict]
 }
 
 test "the reveal gives the true order, each change, and where the player went wrong" {
-  tab = revealed(["Ember", "Coral", "Alba"])
+  tab = open_crossing()
+  place_and_reveal(tab, ["Ember", "Coral", "Alba"])
   tab.reload()
   expect tab.texts(css(".version h3")) == ["The Elder", "Ember", "Alba", "Coral"]
   expect tab.texts(css(".guess")) == ["Start", "Stop 1", "Stop 2, not 3", "Stop 3, not 2"]
@@ -57,7 +53,8 @@ test "the reveal gives the true order, each change, and where the player went wr
 }
 
 test "each ribbon has its version's moans and clicks, and a band for each change so far" {
-  tab = revealed(["Ember", "Alba", "Coral"])
+  tab = open_crossing()
+  place_and_reveal(tab, lagoon_13.route)
   rows = [1, 2, 3, 4]
   expect rows.map(row => tab.count(in_ribbon(row, ".moan"))) == [3, 3, 4, 4]
   expect rows.map(row => tab.count(in_ribbon(row, ".mark:not(.dropped) .click"))) == [5, 4, 5, 5]
@@ -70,7 +67,8 @@ test "each ribbon has its version's moans and clicks, and a band for each change
 }
 
 test "the ribbons line up, on a desk and on a phone" {
-  tab = revealed(["Ember", "Alba", "Coral"])
+  tab = open_crossing()
+  place_and_reveal(tab, lagoon_13.route)
   tab.resize(each(1280, 390), 800)
   last_moans = tab.bounding_boxes(css(".phrase:last-child .moan"))
   expect last_moans.size == 4 and last_moans.all(box => box.x.is_near(last_moans[0].x, 2.0))
@@ -80,14 +78,16 @@ test "the ribbons line up, on a desk and on a phone" {
 }
 
 test "a ribbon draws higher sounds higher, and every moan as long as the others" {
-  tab = revealed(["Ember", "Alba", "Coral"])
+  tab = open_crossing()
+  place_and_reveal(tab, lagoon_13.route)
   [fall, trill, repeat, growl] = tab.bounding_boxes(in_ribbon(3, ".moan")) else panic("four moans")
   expect trill.y + trill.height < growl.y
   expect [trill, repeat, growl].all(box => box.width.is_near(fall.width, 3.0))
 }
 
 test "a change keeps its singer's color in later ribbons, and on the chart" {
-  tab = revealed(["Ember", "Alba", "Coral"])
+  tab = open_crossing()
+  place_and_reveal(tab, lagoon_13.route)
   (ember, alba, coral) = ("rgb(255, 216, 102)", "rgb(255, 179, 138)", "rgb(255, 143, 168)")
   expect tab.count(in_ribbon(4, ".dropped[style*='{ember}']")) == 1
   expect tab.count(in_ribbon(4, ".phrase:nth-child(2) .mark[style*='{alba}']")) == 2
@@ -101,15 +101,15 @@ test "a change keeps its singer's color in later ribbons, and on the chart" {
 test "a new song starts afresh" {
   tab = open_crossing()
   listen(tab, "The Elder")
-  place_all(tab, ["Ember", "Alba", "Coral"])
-  tab.click("Reveal")
+  place_and_reveal(tab, lagoon_13.route)
   tab.click("New song")
   expect listens(tab) == ["6 left", "4 left", "4 left", "4 left"]
   expect on_chart(tab) == ["The Elder at Cradle Bay"] and tab.count(css(".mark")) == 0
 }
 
 test "a tab that hasn't yet heard of another's new song doesn't replace it" {
-  tab = revealed(["Ember", "Alba", "Coral"])
+  tab = open_crossing()
+  place_and_reveal(tab, lagoon_13.route)
   other = open_crossing(seed: 2, browser: "other")
   listen(other, "The Elder")
   tab.store(:local, "logbook", other.stored(:local, "logbook"), is_heard: false)
@@ -118,7 +118,8 @@ test "a tab that hasn't yet heard of another's new song doesn't replace it" {
 }
 
 test "the reveal plays each change on its own, before and after, and can do so again" {
-  tab = revealed(["Ember", "Alba", "Coral"])
+  tab = open_crossing()
+  place_and_reveal(tab, lagoon_13.route)
   wait_for_quiet(tab)
   tour: List<Text> = [
     "Ember: trill . .",
@@ -134,17 +135,12 @@ test "the reveal plays each change on its own, before and after, and can do so a
   expect played() == tour + tour
 }
 
-// The Elder sings "hum . arch . rise . fall . .", and the route is Brine, Drift, Fathom, Alba,
-// Ember and Coral. This player has swapped the last two.
-fn revealed_in_the_ice() -> BrowserTab {
-  tab = open_crossing(:ice)
-  place_all(tab, ["Brine", "Drift", "Fathom", "Alba", "Coral", "Ember"])
-  tab.click("Reveal")
-  tab
-}
+// A guess at the Long Ice's song 13, in which Ember really comes before Coral.
+const last_two_swapped = ["Brine", "Drift", "Fathom", "Alba", "Coral", "Ember"]
 
 test "in the largest sea, the reveal and each Hear button play all six changes" {
-  tab = revealed_in_the_ice()
+  tab = open_crossing(:ice)
+  place_and_reveal(tab, last_two_swapped)
   wait_for_quiet(tab)
   tour: List<Text> = [
     "Brine: rise .",
@@ -161,7 +157,7 @@ test "in the largest sea, the reveal and each Hear button play all six changes" 
     "Coral: arch arch",
   ]
   expect played() == tour
-  for name in ["Brine", "Drift", "Fathom", "Alba", "Ember", "Coral"] {
+  for name in ice_13.route {
     tab.click("Hear {name}'s change")
     wait_for_quiet(tab)
   }
@@ -170,7 +166,8 @@ test "in the largest sea, the reveal and each Hear button play all six changes" 
 }
 
 test "in the largest sea, the reveal tells of every change and draws every phrase" {
-  tab = revealed_in_the_ice()
+  tab = open_crossing(:ice)
+  place_and_reveal(tab, last_two_swapped)
   expect tab.texts(css("#verdict")) == ["You got 4 of 6 whales right"]
   expect tab.texts(css(".guess.wrong")) == ["Stop 5, not 6", "Stop 6, not 5"]
   expect tab.texts(css(".what p"))[1..] == [
@@ -189,13 +186,15 @@ test "in the largest sea, the reveal tells of every change and draws every phras
 }
 
 test "in the largest sea, every phrase lines up with the one above it" {
-  tab = revealed_in_the_ice()
+  tab = open_crossing(:ice)
+  place_and_reveal(tab, last_two_swapped)
   tab.resize(each(1280, 390), 800)
   expect_ice_ribbons_to_line_up(tab)
 }
 
 test "on a phone, each change's sentence takes two lines at most" {
-  tab = revealed_in_the_ice()
+  tab = open_crossing(:ice)
+  place_and_reveal(tab, last_two_swapped)
   tab.resize(each(360, 560), 740)
   sentences = tab.bounding_boxes(css(".what p"))
   one_line = sentences[0].height
@@ -204,7 +203,8 @@ test "on a phone, each change's sentence takes two lines at most" {
 }
 
 test "a song, a phrase or a change plays when it's pressed, in place of what was playing" {
-  tab = revealed(["Ember", "Alba", "Coral"])
+  tab = open_crossing()
+  place_and_reveal(tab, lagoon_13.route)
   tab.click("Play Alba's whole song")
   tab.click("Coral's falling cry and 1 click")
   tab.click("Hear Coral's change")
@@ -219,7 +219,8 @@ test "a song, a phrase or a change plays when it's pressed, in place of what was
 }
 
 test "a change lights the phrase in the ribbon above, and then in its singer's" {
-  tab = revealed(["Ember", "Alba", "Coral"])
+  tab = open_crossing()
+  place_and_reveal(tab, lagoon_13.route)
   tab.click("Hear Coral's change")
   wait(800ms)
   expect advice(tab) == "Before: the phrase as Coral learned it."
@@ -233,7 +234,8 @@ test "a change lights the phrase in the ribbon above, and then in its singer's" 
 }
 
 test "a whole song lights its phrases in turn" {
-  tab = revealed(["Ember", "Alba", "Coral"])
+  tab = open_crossing()
+  place_and_reveal(tab, lagoon_13.route)
   tab.click("Play Alba's whole song")
   for phrase in 1..=3 {
     expect becomes_true(4s, () => tab.count(in_ribbon(3, ".playing:nth-child({phrase})")) == 1)
@@ -244,7 +246,8 @@ test "a whole song lights its phrases in turn" {
 }
 
 test "a new song ends the tour of the old one" {
-  tab = revealed(["Ember", "Alba", "Coral"])
+  tab = open_crossing()
+  place_and_reveal(tab, lagoon_13.route)
   tab.click("New song")
   wait(30s)
   expect played().size == 1 and tab.is_enabled("Listen to The Elder")

@@ -1,7 +1,7 @@
 import json
 import test_tabs { BrowserTab, css }
-import ./helpers/moves { place_all }
-import ./helpers/puzzles { open_crossing }
+import ./helpers/moves { place_and_reveal }
+import ./helpers/puzzles { lagoon_13, open_crossing }
 import ./helpers/sketches { sketch_the_elder }
 import ./helpers/speakers { FakeSpeaker }
 import ./lineage { Lineage }
@@ -24,8 +24,7 @@ fn reveal_saved_song(phrases: Size, sketch: [(Str, Str)] = []) -> BrowserTab {
   tab.store(:local, "logbook", saved.replace(todays, json.encode(lineage)))
   tab.reload()
   sketch_the_elder(tab, sketch)
-  place_all(tab, ["Ember", "Alba", "Coral"])
-  tab.click("Reveal")
+  place_and_reveal(tab, lagoon_13.route)
   tab
 }
 

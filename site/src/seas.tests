@@ -1,7 +1,7 @@
 import test_tabs { css, open_tab, wait }
 import ./ear { orders_that_fit }
-import ./helpers/moves { listen, place_all, sail_to }
-import ./helpers/puzzles { open_crossing }
+import ./helpers/moves { listen, place_and_reveal, sail_to }
+import ./helpers/puzzles { lagoon_13, open_crossing }
 import ./helpers/screen { listens, records, singers }
 import ./helpers/speakers { FakeSpeaker }
 import ./speaker { Speaker }
@@ -59,8 +59,7 @@ test "a tab that hasn't yet heard of another's sea keeps its note to its own" {
 test "a solved crossing is recorded once, and leads on to the next sea" {
   tab = open_crossing()
   expect tab.count(css(".record")) == 0
-  place_all(tab, ["Ember", "Alba", "Coral"])
-  tab.click("Reveal")
+  place_and_reveal(tab, lagoon_13.route)
   tab.reload()
   tab.click("On to Kelp Strait")
   expect records(tab) == ["1 of 1 solved"]
@@ -69,8 +68,7 @@ test "a solved crossing is recorded once, and leads on to the next sea" {
 
 test "a crossing with a mistake is recorded as unsolved" {
   tab = open_crossing()
-  place_all(tab, ["Ember", "Coral", "Alba"])
-  tab.click("Reveal")
+  place_and_reveal(tab, ["Ember", "Coral", "Alba"])
   expect records(tab) == ["0 of 1 solved"]
   expect tab.count(css(".next button", text: "On to Kelp Strait")) == 0
 }

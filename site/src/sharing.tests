@@ -1,24 +1,21 @@
 import test_tabs { css, open_tab }
-import ./helpers/moves { listen, place_all, sail_to }
-import ./helpers/puzzles { open_crossing }
+import ./helpers/moves { listen, place_and_reveal, sail_to }
+import ./helpers/puzzles { lagoon_13, open_crossing }
 import ./helpers/screen { listens, singers }
 import ./helpers/speakers { FakeSpeaker, played }
 import ./speaker { Speaker }
 
 with test_tabs, Speaker = FakeSpeaker {}
 
-const link = "/?sea=lagoon&song=13"
-
 test "a copied link gives a friend the same songs, with the answer hidden" {
   tab = open_crossing()
-  place_all(tab, ["Ember", "Alba", "Coral"])
-  tab.click("Reveal")
+  place_and_reveal(tab, lagoon_13.route)
   tab.click("Hush")
   tab.click("Challenge a friend")
   copied = tab.copied() else ""
-  expect copied.starts_with("http") and copied.ends_with(link)
+  expect copied.starts_with("http") and copied.ends_with(lagoon_13.link)
 
-  friend = open_tab(link, browser: "friend")
+  friend = open_tab(lagoon_13.link, browser: "friend")
   expect singers(friend) == ["The Elder", "Alba", "Coral", "Ember"]
   listen(friend, "The Elder")
   expect played().last() == "The Elder: fall . trill . . growl . ."
@@ -26,17 +23,16 @@ test "a copied link gives a friend the same songs, with the answer hidden" {
 }
 
 test "opening a link again brings no more listens" {
-  tab = open_tab(link)
+  tab = open_tab(lagoon_13.link)
   listen(tab, "The Elder")
   sail_to(tab, "Kelp Strait")
-  tab.visit(link)
+  tab.visit(lagoon_13.link)
   expect listens(tab) == ["5 left", "4 left", "4 left", "4 left"]
 }
 
 test "a reload doesn't go back to a linked song" {
-  tab = open_tab(link)
-  place_all(tab, ["Ember", "Alba", "Coral"])
-  tab.click("Reveal")
+  tab = open_tab(lagoon_13.link)
+  place_and_reveal(tab, lagoon_13.route)
   tab.click("New song")
   saved = tab.stored(:local, "logbook")
   tab.reload()
@@ -48,7 +44,7 @@ test "a link asks before it replaces a round that's under way" {
     each(("Keep mine", ["Brine", "Fathom", "Gale"]), ("Open it", ["Alba", "Coral", "Ember"]))
   tab = open_crossing(seed: 1)
   listen(tab, "The Elder")
-  tab.visit(link)
+  tab.visit(lagoon_13.link)
   tab.click(answer)
   expect singers(tab)[1..].join(" ") == expected.join(" ")
 }
@@ -62,7 +58,7 @@ test "a link asks before it replaces notes or a route, even if nothing has been 
   }
 
   saved = tab.stored(:local, "logbook")
-  tab.visit(link)
+  tab.visit(lagoon_13.link)
   expect tab.stored(:local, "logbook") == saved
   tab.click("Open it")
   expect singers(tab) == ["The Elder", "Alba", "Coral", "Ember"]
@@ -70,7 +66,7 @@ test "a link asks before it replaces notes or a route, even if nothing has been 
 
 test "a link asks again if another round has been begun since it asked" {
   listen(open_crossing(seed: 1), "The Elder")
-  (forgotten, tab) = (open_tab(link), open_tab("/?sea=lagoon&song=2"))
+  (forgotten, tab) = (open_tab(lagoon_13.link), open_tab("/?sea=lagoon&song=2"))
   tab.click("Open it")
   listen(tab, "The Elder")
   forgotten.click("Open it")
@@ -81,7 +77,7 @@ test "a link asks again if another round has been begun since it asked" {
 
 test "a link that's accepted in two tabs begins its round only once" {
   listen(open_crossing(seed: 1), "The Elder")
-  (forgotten, tab) = (open_tab(link), open_tab(link))
+  (forgotten, tab) = (open_tab(lagoon_13.link), open_tab(lagoon_13.link))
   tab.click("Open it")
   listen(tab, "The Elder")
   tab.type("Notes on The Elder", "down 1, wobble 2")

@@ -1,6 +1,6 @@
 import test_tabs { BoundingBox, BrowserTab, css, open_tab, wait }
 import ./helpers/moves { listen, place_all, sail_to, wait_for_quiet }
-import ./helpers/puzzles { open_crossing }
+import ./helpers/puzzles { ice_13, open_crossing }
 import ./helpers/screen { advice, listens, singers }
 import ./helpers/speakers { FakeSpeaker, played }
 import ./speaker { Speaker }
@@ -166,7 +166,7 @@ test "nothing's size or position depends on the songs or the route until the rev
     wait(2s)
     seen.push(layout(tab))
     wait_for_quiet(tab)
-    place_all(tab, ["Brine", "Drift", "Fathom", "Alba", "Ember", "Coral"])
+    place_all(tab, ice_13.route)
     seen.push(layout(tab))
     tab.close()
     seen

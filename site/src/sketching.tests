@@ -1,5 +1,6 @@
 import test_tabs { css, open_blank_tab, open_tab, role, wait }
-import ./helpers/moves { place_all, sail_to }
+import ./helpers/moves { place_and_reveal, sail_to }
+import ./helpers/puzzles { lagoon_1, lagoon_13 }
 import ./helpers/screen { listens, on_chart, records, singers }
 import ./helpers/sketches { is_unsketched, pick, sketch_of, sketch_the_elder }
 import ./helpers/speakers { FakeSpeaker, played }
@@ -7,7 +8,6 @@ import ./speaker { Speaker }
 
 with test_tabs, Speaker = FakeSpeaker {}
 
-const song_13 = "/?sea=lagoon&song=13"
 const blank = "moan?, ? clicks"
 
 test "a sketch starts with each of the sea's phrases blank, and the Elder's has no twice" {
@@ -23,7 +23,7 @@ test "a sketch starts with each of the sea's phrases blank, and the Elder's has 
 }
 
 test "a part offers the seven moans, or none to three clicks" {
-  tab = open_tab(song_13)
+  tab = open_tab(lagoon_13.link)
   tab.click("The Elder's phrase 1, moan")
   expect tab.texts(role(:option)).join(", ")
     == "rising whoop, falling cry, arching wail, dipping call, level hum, high trill, low growl, "
@@ -35,7 +35,7 @@ test "a part offers the seven moans, or none to three clicks" {
 }
 
 test "a part follows the Elder's corrections unless it's set, and sketching plays nothing" {
-  tab = open_tab(song_13)
+  tab = open_tab(lagoon_13.link)
   sketch_the_elder(tab, [("falling cry", "1 click"), ("high trill", "2 clicks")])
   pick(tab, "Alba's phrase 2, clicks", "2 clicks")
   tab.click("Alba's phrase 2, twice")
@@ -53,7 +53,7 @@ test "a part follows the Elder's corrections unless it's set, and sketching play
 }
 
 test "the keyboard goes from Listen through every part, and sets each" {
-  tab = open_tab(song_13)
+  tab = open_tab(lagoon_13.link)
   tab.focus("Listen to Alba")
   for key in [
     "tab", "enter", "home", "down", "enter", "tab", "enter", "home", "enter", "tab", "space",
@@ -67,7 +67,7 @@ test "the keyboard goes from Listen through every part, and sets each" {
 }
 
 test "a sketch lasts through a reload and another sea, and a link asks before replacing it" {
-  tab = open_tab(song_13)
+  tab = open_tab(lagoon_13.link)
   pick(tab, "The Elder's phrase 1, moan", "falling cry")
   sketched: List<Text> = ["falling cry*, ? clicks", blank, blank]
   tab.reload()
@@ -77,19 +77,20 @@ test "a sketch lasts through a reload and another sea, and a link asks before re
   sail_to(tab, "Lantern Lagoon")
   expect sketch_of(tab, "The Elder") == sketched
 
-  tab.visit("/?sea=lagoon&song=1")
+  tab.visit(lagoon_1.link)
   tab.click("Keep mine")
   expect sketch_of(tab, "The Elder") == sketched
-  tab.visit("/?sea=lagoon&song=1")
+  tab.visit(lagoon_1.link)
   tab.click("Open it")
   expect is_unsketched(tab)
-  tab.visit(song_13)
+  tab.visit(lagoon_13.link)
   expect singers(tab) == ["The Elder", "Alba", "Coral", "Ember"]
   expect tab.count(css(".practice")) == 0 and is_unsketched(tab)
 }
 
 test "tabs that sketch one phrase at once keep each other's parts" {
-  (tab, other, behind) = (open_tab(song_13), open_tab("/"), open_tab(song_13, browser: "behind"))
+  (tab, other, behind) =
+    (open_tab(lagoon_13.link), open_tab("/"), open_tab(lagoon_13.link, browser: "behind"))
   other.click("Alba's phrase 1, clicks")
   pick(tab, "Alba's phrase 1, moan", "level hum")
   other.click(role(:option, "1 click"))
@@ -102,10 +103,9 @@ test "tabs that sketch one phrase at once keep each other's parts" {
 }
 
 test "a sketch can't be changed after the reveal, and neither a link nor a new song has it" {
-  (tab, behind) = (open_tab(song_13), open_tab(song_13, browser: "behind"))
+  (tab, behind) = (open_tab(lagoon_13.link), open_tab(lagoon_13.link, browser: "behind"))
   tab.click("Alba's phrase 2, twice")
-  place_all(tab, ["Ember", "Alba", "Coral"])
-  tab.click("Reveal")
+  place_and_reveal(tab, lagoon_13.route)
   expect tab.count(css(".part")) == 0
   behind.store(:local, "logbook", tab.stored(:local, "logbook"), is_heard: false)
   behind.click("Alba's phrase 1, twice")
@@ -119,7 +119,7 @@ test "a sketch can't be changed after the reveal, and neither a link nor a new s
 
 // Song 69 has the same whales, so the box that was pressed is still on the page.
 test "a tick in a puzzle that another tab has replaced doesn't stay" {
-  (behind, other) = (open_tab(song_13), open_tab("/?sea=lagoon&song=69", browser: "other"))
+  (behind, other) = (open_tab(lagoon_13.link), open_tab("/?sea=lagoon&song=69", browser: "other"))
   behind.store(:local, "logbook", other.stored(:local, "logbook"), is_heard: false)
   behind.click("Alba's phrase 1, twice")
   expect sketch_of(behind, "Alba") == [blank, blank, blank]

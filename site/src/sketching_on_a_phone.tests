@@ -1,7 +1,7 @@
 // Sketching a song as it's sung, on a small screen.
 import test_tabs { BrowserTab, css, role, wait }
-import ./helpers/moves { listen, place_all, wait_for_quiet }
-import ./helpers/puzzles { open_on_a_phone }
+import ./helpers/moves { listen, place_and_reveal, wait_for_quiet }
+import ./helpers/puzzles { ice_77, open_ice_77_on_a_phone }
 import ./helpers/screen { advice, announced, expect_ice_ribbons_to_line_up, is_in_sight, listens }
 import ./helpers/sketches { counts, sketch_of, sketch_the_elder }
 import ./helpers/speakers { FakeSpeaker, played }
@@ -20,7 +20,7 @@ fn tap_choice(tab: BrowserTab, part: Str, choice: Str) {
 
 test "the longest song can be sketched as it's sung, without scrolling or a word announced" {
   set_time_limit(120s)
-  tab = open_on_a_phone()
+  tab = open_ice_77_on_a_phone()
   listen(tab, "The Elder")
   sketch_the_elder(tab, [
     ("rising whoop", "2 clicks"),
@@ -58,15 +58,14 @@ test "the longest song can be sketched as it's sung, without scrolling or a word
   expect counts(tab, ["Coral"]) == ["6 changes"] and listens(tab)[3] == "1 left"
   expect not tab.overflows_horizontally(css("html, .singer, .part"))
 
-  place_all(tab, ["Gale", "Alba", "Fathom", "Ember", "Brine", "Coral"])
-  tab.click("Reveal")
+  place_and_reveal(tab, ice_77.route)
   expect tab.texts(css(".hearing")) == List<Text>.filled(2, "You heard every phrase right.")
   expect not tab.overflows_horizontally(css("html, .reveal"))
   expect_ice_ribbons_to_line_up(tab)
 }
 
 test "a listen brings its sketch onto the screen, but not under a second press" {
-  tab = open_on_a_phone()
+  tab = open_ice_77_on_a_phone()
   elder = css("[aria-label='Sketch of The Elder']")
   before = tab.bounding_box(elder)
   tab.tap("Listen to The Elder")
@@ -80,7 +79,7 @@ test "a listen brings its sketch onto the screen, but not under a second press" 
 // Coral's level hum has its click until 4.9 seconds, and her trill begins at 5.3.
 test "the last listen can be paused, with the bar's buttons and the whole sketch in sight" {
   set_time_limit(120s)
-  tab = open_on_a_phone()
+  tab = open_ice_77_on_a_phone()
   for name in ["The Elder", "Coral"] { listen(tab, name) }
   reveal_box = tab.bounding_box("Reveal")
   tab.tap("Listen to Coral")
@@ -105,7 +104,7 @@ test "the last listen can be paused, with the bar's buttons and the whole sketch
 }
 
 test "a whale that waits has no rings, and the keyboard reaches Pause without moving her sketch" {
-  tab = open_on_a_phone()
+  tab = open_ice_77_on_a_phone()
   tab.tap("Listen to The Elder")
   wait(1s)
   expect tab.count(css(".ring")) > 0
@@ -117,7 +116,7 @@ test "a whale that waits has no rings, and the keyboard reaches Pause without mo
 }
 
 test "all of a list's choices can be pressed, even when it opens from the middle of the screen" {
-  tab = open_on_a_phone()
+  tab = open_ice_77_on_a_phone()
   part = "Coral's phrase 1, moan"
   box = tab.bounding_box(part)
   tab.scroll_by(css("html"), 0.0, box.y + box.height / 2.0 - 370.0)

@@ -15,14 +15,14 @@ pub fn sketch_the_elder(tab: BrowserTab, phrases: [(Str, Str)]) {
 }
 
 // These are the right sketches for the lagoon's song 13, if `first` is Ember and `second` is Alba.
-pub fn sketch_song_13(tab: BrowserTab, first: Str = "Ember", second: Str = "Alba") {
-  sketch_the_elder(tab, elder_of_song_13)
+pub fn sketch_lagoon_13(tab: BrowserTab, first: Str = "Ember", second: Str = "Alba") {
+  sketch_the_elder(tab, elder_of_lagoon_13)
   for name in [first, second, "Coral"] { pick(tab, "{name}'s phrase 2, clicks", "1 click") }
   for name in [second, "Coral"] { tab.click("{name}'s phrase 2, twice") }
   pick(tab, "Coral's phrase 3, moan", "rising whoop")
 }
 
-pub const elder_of_song_13: List<(Str, Str)> = [
+pub const elder_of_lagoon_13: List<(Str, Str)> = [
   ("falling cry", "1 click"), ("high trill", "2 clicks"), ("low growl", "2 clicks"),
 ]
 
