@@ -3,6 +3,7 @@
 // that even words which are there for an instant are caught.
 import assert from "node:assert/strict"
 import { with_browser } from "./helpers/browser.mjs"
+import { lagoon_13 } from "./helpers/puzzles.mjs"
 import { install_recorder } from "./helpers/recorder.mjs"
 
 // This runs in the page, and writes down each new thing that a live region holds.
@@ -32,7 +33,7 @@ async function listen_while_the_speaker_is_slow(page, name, meanwhile) {
 
 // A device may go back to sleep between listens.
 async function a_move_before_the_first_moan_waits_for_the_end(open) {
-  const page = await open("/?sea=lagoon&song=13", install_recorder)
+  const page = await open(lagoon_13.link, install_recorder)
   await page.begin_listen("The Elder")
   await page.hush()
   await page.run(() => void Object.defineProperty(recorder, "state", { value: "suspended" }))
@@ -44,7 +45,7 @@ async function a_move_before_the_first_moan_waits_for_the_end(open) {
 }
 
 async function an_old_warning_goes_without_a_word(open) {
-  const page = await open("/?sea=lagoon&song=13", install_recorder)
+  const page = await open(lagoon_13.link, install_recorder)
   await page.run(() => (window.refuses_sound = true))
   await page.click("Listen to The Elder")
   await page.wait_until(shows, "This browser wouldn't play any sound")

@@ -5,10 +5,11 @@ import assert from "node:assert/strict"
 import { setTimeout as sleep } from "node:timers/promises"
 import { with_browser } from "./helpers/browser.mjs"
 import { transcribe } from "./helpers/listener.mjs"
+import { lagoon_13 } from "./helpers/puzzles.mjs"
 import { finish_recording, install_recorder, play_until } from "./helpers/recorder.mjs"
 
 async function a_song_that_is_held_up_keeps_its_last_click(open) {
-  const page = await open("/?sea=lagoon&song=13", install_recorder)
+  const page = await open(lagoon_13.link, install_recorder)
   await page.begin_listen("The Elder")
   await play_until(page, 4.8)
   await sleep(6000)
@@ -16,16 +17,8 @@ async function a_song_that_is_held_up_keeps_its_last_click(open) {
   assert.equal(transcribe(await finish_recording(page)), "fall . trill . . growl . .")
 }
 
-async function reveal(page) {
-  for (const [index, name] of ["Ember", "Alba", "Coral"].entries()) {
-    await page.click(`Put ${name} at stop ${index + 1}`)
-  }
-  await page.wait_until(() => !document.querySelector(".prompt .primary").disabled)
-  await page.run(() => document.querySelector(".prompt .primary").click())
-}
-
 async function after_the_reveal(page, label) {
-  await reveal(page)
+  await page.place_and_reveal(lagoon_13.route)
   await page.wait_until(() => document.querySelector(".phrase.playing") !== null)
   await page.hush()
   await page.click(label)
@@ -41,7 +34,10 @@ async function in_the_guide(page, label) {
 const performances = [
   [page => page.click("Listen to The Elder"), "fall . trill . . growl . ."],
   [page => in_the_guide(page, "A click is dropped"), "arch . . . arch . ."],
-  [reveal, "trill . . trill . trill . trill . trill . growl . . rise . ."],
+  [
+    page => page.place_and_reveal(lagoon_13.route),
+    "trill . . trill . trill . trill . trill . growl . . rise . .",
+  ],
   [page => after_the_reveal(page, "Hear Coral's change"), "growl . . rise . ."],
   [page => after_the_reveal(page, "Play Ember's whole song"), "fall . trill . growl . ."],
   [page => after_the_reveal(page, "Coral's falling cry and 1 click"), "fall ."],
@@ -49,7 +45,7 @@ const performances = [
 
 async function whatever_is_held_up_is_heard_whole_and_in_turn(open) {
   async function check([start, expected]) {
-    const page = await open("/?sea=lagoon&song=13", install_recorder)
+    const page = await open(lagoon_13.link, install_recorder)
     await start(page)
     await sleep(6000)
     let now = 0

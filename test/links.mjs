@@ -4,9 +4,8 @@
 import assert from "node:assert/strict"
 import { with_browser } from "./helpers/browser.mjs"
 import { transcribe } from "./helpers/listener.mjs"
+import { lagoon_13 } from "./helpers/puzzles.mjs"
 import { finish_recording, install_recorder, play_until } from "./helpers/recorder.mjs"
-
-const song_13 = "?sea=lagoon&song=13"
 
 // These two run in the page, before the site's code.
 function record_copies() {
@@ -23,13 +22,7 @@ const texts = (page, selector) =>
 
 // Gives the message that the page then shows.
 async function challenge_a_friend(page) {
-  for (const [index, name] of ["Ember", "Alba", "Coral"].entries()) {
-    await page.click(`Put ${name} at stop ${index + 1}`)
-  }
-
-  await page.wait_until(() => !document.querySelector(".prompt .primary").disabled)
-  await page.run(() => document.querySelector(".prompt .primary").click())
-  await page.wait_until(() => document.querySelector(".next button") !== null)
+  await page.place_and_reveal(lagoon_13.route)
 
   // The address may have gained a query or a fragment since the page opened.
   await page.run(() => history.replaceState(history.state, "", "?from=mail&sea=ice#verdict"))
@@ -56,7 +49,7 @@ const places = [
 
 await with_browser(async open => {
   for (const place of places) {
-    const link = place + song_13
+    const link = place + lagoon_13.link.slice(1)
     const page = await open(`${link}#top`, record_copies)
     assert.match(await challenge_a_friend(page), /^Link copied\./)
     assert.equal(await page.run(() => copied), link)

@@ -4,6 +4,7 @@ import assert from "node:assert/strict"
 import { setTimeout as sleep } from "node:timers/promises"
 import { with_browser } from "./helpers/browser.mjs"
 import { bursts, clip, decibels, transcribe } from "./helpers/listener.mjs"
+import { ice_77, lagoon_13 } from "./helpers/puzzles.mjs"
 import { finish_recording, install_recorder, play_until } from "./helpers/recorder.mjs"
 
 const label_is = label => document.querySelector(".pause")?.textContent === label
@@ -26,7 +27,7 @@ function count_starts() {
 
 const wait_for_starts = (page, count) => page.wait_until(count => starts === count, count)
 
-async function listen_to_the_elder(open, address = "/?sea=lagoon&song=13") {
+async function listen_to_the_elder(open, address = lagoon_13.link) {
   const page = await open(address, install_recorder)
   await page.run(count_starts)
   await page.begin_listen("The Elder")
@@ -74,7 +75,7 @@ async function a_paused_song_is_heard_whole_and_once(open) {
 }
 
 async function a_long_song_can_be_paused_between_a_phrase_and_its_repeat(open) {
-  const page = await listen_to_the_elder(open, "/?sea=ice&song=77")
+  const page = await listen_to_the_elder(open, ice_77.link)
   await page.hush()
   await page.begin_listen("Coral")
   const pieces = await hear_in_pieces(page, [1, 3.35])

@@ -4,6 +4,7 @@
 // before it. A page test can't say how its presses are counted.
 import assert from "node:assert/strict"
 import { with_browser } from "./helpers/browser.mjs"
+import { ice_77 } from "./helpers/puzzles.mjs"
 import { install_recorder } from "./helpers/recorder.mjs"
 
 const part = `[aria-label="The Elder's phrase 4, moan"]`
@@ -30,7 +31,7 @@ const first_presses = [part, "[role=option]:last-child", ".prompt p", ".pause + 
 
 await with_browser(async open => {
   // The recorder's clock stands still, so the song can't end meanwhile.
-  const page = await open("/?sea=ice&song=77", install_recorder)
+  const page = await open(ice_77.link, install_recorder)
   const phone = { width: 360, height: 740, deviceScaleFactor: 1, mobile: true }
   await page.send("Emulation.setDeviceMetricsOverride", phone)
   await page.begin_listen("The Elder")

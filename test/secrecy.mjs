@@ -3,12 +3,13 @@
 // the reveal, no text, class, style, label or order can depend on the songs or the route.
 import assert from "node:assert/strict"
 import { with_browser } from "./helpers/browser.mjs"
+import { ice_13, lagoon_13 } from "./helpers/puzzles.mjs"
 import { install_recorder } from "./helpers/recorder.mjs"
 
 // Each pair has the same whales, and none is at the same stop in both. The guess is the first's route.
 const pairs = [
-  { sea: "lagoon", seeds: [13, 69], guess: ["Ember", "Alba", "Coral"] },
-  { sea: "ice", seeds: [13, 18], guess: ["Brine", "Drift", "Fathom", "Alba", "Ember", "Coral"] },
+  { sea: "lagoon", seeds: [13, 69], guess: lagoon_13.route },
+  { sea: "ice", seeds: [13, 18], guess: ice_13.route },
 ]
 
 // The right sketches for the first of each pair: the Elder's phrases, and each singer's own change.
@@ -38,7 +39,7 @@ const sketches = {
 const markup = () => document.documentElement.outerHTML
 const parts_set = () => document.querySelectorAll(".part.set").length
 const route_check = () => document.querySelector(".route-check").textContent
-const verdict = () => document.querySelector("#verdict")?.textContent
+const verdict = () => document.querySelector("#verdict").textContent
 
 async function play(page, guess, { original, changes }) {
   const seen = [["the start", await page.run(markup)]]
@@ -53,8 +54,7 @@ async function play(page, guess, { original, changes }) {
   }
 
   for (const [index, name] of guess.entries()) {
-    await page.click(`Put ${name} at stop ${index + 1}`)
-    await page.wait_until(count => document.querySelectorAll(".token").length === count, index + 2)
+    await page.place(name, index + 1)
     seen.push([`placing ${name}`, await page.run(markup)])
   }
 
@@ -79,8 +79,7 @@ async function play(page, guess, { original, changes }) {
   await page.wait_until(() => document.querySelector(".guide") !== null)
   seen.push(["the guide", await page.run(markup)])
 
-  await page.run(() => document.querySelector(".prompt .primary").click())
-  await page.wait_until(verdict)
+  await page.reveal()
   return { seen, verdict: await page.run(verdict) }
 }
 

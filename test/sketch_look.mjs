@@ -3,6 +3,7 @@
 // The page tests see its class, but can't see what the styles make of that.
 import assert from "node:assert/strict"
 import { with_browser } from "./helpers/browser.mjs"
+import { lagoon_13 } from "./helpers/puzzles.mjs"
 
 function look(label) {
   const part = document.querySelector(`[aria-label="${label}"]`)
@@ -11,7 +12,7 @@ function look(label) {
 }
 
 await with_browser(async open => {
-  const page = await open("/?sea=lagoon&song=13", () => {})
+  const page = await open(lagoon_13.link, () => {})
   await page.pick("The Elder's phrase 1, moan", "level hum")
   await page.pick("Alba's phrase 1, moan", "level hum")
   assert.equal(await page.run(look, "Alba's phrase 1, moan"), "level hum: solid, normal")

@@ -4,11 +4,12 @@ import assert from "node:assert/strict"
 import { setTimeout as sleep } from "node:timers/promises"
 import { with_browser } from "./helpers/browser.mjs"
 import { bursts, clip, decibels, hertz_at, transcribe } from "./helpers/listener.mjs"
+import { ice_13 } from "./helpers/puzzles.mjs"
 import { finish_recording, install_recorder, play_until } from "./helpers/recorder.mjs"
 
 // Between them, these two crossings have every voice, every moan, and from no clicks to three.
 const crossings = {
-  "/?sea=ice&song=13": {
+  [ice_13.link]: {
     "The Elder": "hum . arch . rise . fall . .",
     Brine: "hum . arch . growl . fall . .",
     Drift: "trill . arch . growl . fall . .",
@@ -53,7 +54,7 @@ async function each_whale_is_heard_to_sing_its_version(open) {
 
 // The Elder hums at 247 Hz until 1.3 seconds, and Brine at 196 Hz.
 async function hush_fades_a_song_out_and_the_next_is_heard(open) {
-  const page = await open("/?sea=ice&song=13", install_recorder)
+  const page = await open(ice_13.link, install_recorder)
   await page.begin_listen("The Elder")
   await play_until(page, 0.9)
   await page.hush()
@@ -77,7 +78,7 @@ const listens = () => document.querySelector(".listens").textContent
 
 async function a_browser_that_makes_no_sound_costs_no_listen(open) {
   for (const refuse of [() => (window.refuses_sound = true), () => delete window.AudioContext]) {
-    const page = await open("/?sea=ice&song=13", install_recorder)
+    const page = await open(ice_13.link, install_recorder)
     await page.run(refuse)
     await page.click("Listen to The Elder")
     await page.wait_until(() => document.querySelector(".prompt .warning") !== null)
@@ -86,7 +87,7 @@ async function a_browser_that_makes_no_sound_costs_no_listen(open) {
 }
 
 async function leaving_while_the_speaker_wakes_costs_no_listen(open) {
-  const page = await open("/?sea=ice&song=13", install_recorder)
+  const page = await open(ice_13.link, install_recorder)
   async function sail_to(index, cards) {
     await page.run(index => document.querySelectorAll("[role=tab]")[index].click(), index)
     await page.wait_until(cards => document.querySelectorAll(".singer").length === cards, cards)

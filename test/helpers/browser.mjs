@@ -128,12 +128,30 @@ async function open_page(send, site, address, prepare) {
   const is_singing = () => document.querySelector(".singing") !== null
   const is_quiet = () => !document.querySelector(".prompt").textContent.includes("Hush")
 
+  // The stop has to be empty, and the whale off the route.
+  async function place(name, stop) {
+    const before = await run(() => document.querySelectorAll(".token").length)
+    await click(`Put ${name} at stop ${stop}`)
+    await wait_until(count => document.querySelectorAll(".token").length === count, before + 1)
+  }
+
+  async function reveal() {
+    await run(() => document.querySelector(".prompt .primary").click())
+    await wait_until(() => document.querySelector("#verdict") !== null)
+  }
+
   // The page has followed a link once it has cleared the address's query.
   await wait_until(() => document.querySelector(".singer") !== null && location.search === "")
   return {
     run,
     wait_until,
     click,
+    place,
+    reveal,
+    async place_and_reveal(route) {
+      for (const [index, name] of route.entries()) await place(name, index + 1)
+      await reveal()
+    },
     // Sends a command of the DevTools protocol to this page.
     send: (method, params) => send(method, params, sessionId),
     is_quiet: () => run(is_quiet),
