@@ -3,9 +3,7 @@ import test_tabs { BoundingBox, BrowserTab, becomes_true, css, open_tab }
 import ./helpers/moves { listen, place_all }
 import ./helpers/puzzles { ice_77, lagoon_13 }
 import ./helpers/screen { advice, listens, records }
-import ./helpers/sketches {
-  counts, elder_of_lagoon_13, pick, route_lines, sketch_lagoon_13, sketch_of, sketch_the_elder,
-}
+import ./helpers/sketches { counts, elder_of_lagoon_13, pick, route_lines, sketch_lagoon_13, sketch_of, sketch_the_elder }
 import ./helpers/speakers { FakeSpeaker }
 import ./speaker { Speaker }
 
