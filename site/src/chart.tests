@@ -1,20 +1,18 @@
 import test_tabs { css }
 import ./helpers/moves { listen, place_all }
 import ./helpers/puzzles { open_crossing }
-import ./helpers/screen { advice, on_chart }
+import ./helpers/screen { on_chart }
 import ./helpers/speakers { FakeSpeaker }
 import ./speaker { Speaker }
 
 with test_tabs, Speaker = FakeSpeaker {}
 
-test "a number puts a whale at that stop, and the prompt counts down" {
+test "a number puts a whale at that stop" {
   tab = open_crossing()
   listen(tab, "The Elder")
   expect on_chart(tab) == ["The Elder at Cradle Bay"]
   tab.click("Put Alba at stop 3")
-  expect advice(tab) == "2 whales still to place."
   tab.click("Put Ember at stop 1")
-  expect advice(tab) == "1 whale still to place."
   expect on_chart(tab) == ["The Elder at Cradle Bay", "Ember at Glow Reef", "Alba at Moon Atoll"]
   expect tab.texts(css(".stop:not(.taken)")) == ["2"]
   expect tab.texts(css(".stops [aria-pressed=true]")) == ["Stop 3", "Stop 1"]

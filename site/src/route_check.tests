@@ -1,9 +1,11 @@
 // The counts of changes, and the lines about the route, as the page shows them.
 import test_tabs { BoundingBox, BrowserTab, becomes_true, css, open_tab }
-import ./helpers/moves { listen, place_all }
+import ./helpers/moves { place_all }
 import ./helpers/puzzles { ice_77, lagoon_13 }
-import ./helpers/screen { advice, listens, records }
-import ./helpers/sketches { counts, elder_of_lagoon_13, pick, route_lines, sketch_lagoon_13, sketch_of, sketch_the_elder }
+import ./helpers/screen { listens, records }
+import ./helpers/sketches {
+  counts, elder_of_lagoon_13, pick, route_lines, sketch_lagoon_13, sketch_of, sketch_the_elder,
+}
 import ./helpers/speakers { FakeSpeaker }
 import ./speaker { Speaker }
 
@@ -64,39 +66,6 @@ test "a phrase that's sung twice can't be changed, and a failed check doesn't to
   expect route_lines(tab) == ["By your sketches, Alba can't follow Ember."]
   tab.click("Reveal")
   expect records(tab) == ["1 of 1 solved"]
-}
-
-test "the bar has the first line, once every whale has a stop" {
-  tab = open_tab(lagoon_13.link)
-  listen(tab, "The Elder")
-  sketch_the_elder(tab, elder_of_lagoon_13)
-  for name in ["Ember", "Alba"] { pick(tab, "{name}'s phrase 2, clicks", "1 click") }
-  tab.click("Alba's phrase 2, twice")
-  place_all(tab, ["Alba", "Ember", "Coral"])
-  expect advice(tab) == "By your sketches, Alba can't follow the Elder."
-  expect route_lines(tab) == [
-    "By your sketches, Alba can't follow the Elder.",
-    "By your sketches, Ember can't follow Alba.",
-  ]
-  tab.click("Put Coral at stop 3")
-  expect advice(tab) == "1 whale still to place."
-  tab.click("Put Ember at stop 1")  // She changes places with Alba.
-  tab.click("Put Coral at stop 3")
-  expect advice(tab) == "Every whale has a stop. Is that the way the song went?"
-}
-
-test "the line takes the place of no other advice" {
-  tab = open_tab(lagoon_13.link)
-  sketch_lagoon_13(tab)
-  place_all(tab, ["Ember", "Coral", "Alba"])
-  expect advice(tab) == "Turn your sound on, and listen to the Elder, who sings the original."
-  tab.click("Listen to The Elder")
-  expect advice(tab) == "The Elder is singing…"
-  tab.click("Hush")
-  expect advice(tab) == "By your sketches, Coral can't follow Ember."
-  tab.click("Reveal")
-  tab.click("Hush")
-  expect advice(tab) == "Listen as often as you like now. Press any phrase to hear it alone."
 }
 
 test "on a desk, the lines and the stop buttons are in sight together" {

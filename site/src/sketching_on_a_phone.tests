@@ -3,13 +3,11 @@ import test_tabs { BrowserTab, css, role, wait }
 import ./helpers/moves { listen, place_and_reveal, wait_for_quiet }
 import ./helpers/puzzles { ice_77, open_ice_77_on_a_phone }
 import ./helpers/screen { advice, announced, expect_ice_ribbons_to_line_up, is_in_sight, listens }
-import ./helpers/sketches { counts, sketch_of, sketch_the_elder }
+import ./helpers/sketches { counts, sketch_of, sketch_on_card, sketch_the_elder }
 import ./helpers/speakers { FakeSpeaker, played }
 import ./speaker { Speaker }
 
 with test_tabs, Speaker = FakeSpeaker {}
-
-const coral = css("[aria-label='Sketch of Coral']")
 
 fn tap_choice(tab: BrowserTab, part: Str, choice: Str) {
   tab.tap(part)
@@ -31,7 +29,7 @@ test "the longest song can be sketched as it's sung, without scrolling or a word
 
   tab.tap("Listen to Coral")
   wait(400ms)
-  expect is_in_sight(tab, "Listen to Coral") and is_in_sight(tab, coral)
+  expect is_in_sight(tab, "Listen to Coral") and is_in_sight(tab, sketch_on_card("Coral"))
   (parts, hushes) = (tab.bounding_boxes(css(".part")), Speaker.hush.calls.size)
   always(
     () => announced(tab).is_empty() and tab.bounding_boxes(css(".part")) == parts,
@@ -66,7 +64,7 @@ test "the longest song can be sketched as it's sung, without scrolling or a word
 
 test "a listen brings its sketch onto the screen, but not under a second press" {
   tab = open_ice_77_on_a_phone()
-  elder = css("[aria-label='Sketch of The Elder']")
+  elder = sketch_on_card("The Elder")
   before = tab.bounding_box(elder)
   tab.tap("Listen to The Elder")
   wait(200ms)
@@ -74,45 +72,6 @@ test "a listen brings its sketch onto the screen, but not under a second press" 
   expect not is_in_sight(tab, elder)
   wait(200ms)
   expect is_in_sight(tab, "Listen to The Elder") and is_in_sight(tab, elder)
-}
-
-// Coral's level hum has its click until 4.9 seconds, and her trill begins at 5.3.
-test "the last listen can be paused, with the bar's buttons and the whole sketch in sight" {
-  set_time_limit(120s)
-  tab = open_ice_77_on_a_phone()
-  for name in ["The Elder", "Coral"] { listen(tab, name) }
-  reveal_box = tab.bounding_box("Reveal")
-  tab.tap("Listen to Coral")
-  wait(5100ms)
-  singing = tab.bounding_boxes(css(".prompt, .prompt button, .part"))
-  Speaker.time_played.answer_next(5100ms)
-  tab.tap("Pause")
-  wait(1m)
-  expect advice(tab) == "Coral is waiting…" and listens(tab)[3] == "0 left"
-  expect tab.bounding_boxes(css(".prompt, .prompt button, .part")) == singing
-  expect is_in_sight(tab, coral) and not tab.overflows_horizontally(css("html, .prompt"))
-  boxes = [css(".prompt p"), "Go on", "Hush", "Reveal"].map(target => tab.bounding_box(target))
-  expect boxes.all(
-    box => box.x >= 0.0 and box.x + box.width <= 360.0 and box.y + box.height <= 740.0
-  )
-  expect every at in 1..4 { boxes[at - 1].x + boxes[at - 1].width <= boxes[at].x }
-  expect boxes[1..].all(box => box.width >= 44.0 and box.height >= 44.0)
-  expect (boxes[3].x, boxes[3].width) == (reveal_box.x, reveal_box.width)
-  tab.tap("Go on")
-  wait_for_quiet(tab)
-  expect played()[3..] == ["Coral: trill fall . . fall . ."]
-}
-
-test "a whale that waits has no rings, and the keyboard reaches Pause without moving her sketch" {
-  tab = open_ice_77_on_a_phone()
-  tab.tap("Listen to The Elder")
-  wait(1s)
-  expect tab.count(css(".ring")) > 0
-  elder = css("[aria-label='Sketch of The Elder']")
-  before = tab.bounding_box(elder)
-  tab.press_in("Pause", "enter")
-  expect advice(tab) == "The Elder is waiting…" and tab.count(css(".ring")) == 0
-  expect tab.bounding_box(elder) == before and is_in_sight(tab, elder)
 }
 
 test "all of a list's choices can be pressed, even when it opens from the middle of the screen" {

@@ -56,3 +56,6 @@ pub fn sketch_of(tab: BrowserTab, name: Str) -> List<Text> {
 pub fn is_unsketched(tab: BrowserTab) -> Bool {
   tab.count(css(".sketch .part")) > 0 and tab.count(css(".sketch .set")) == 0
 }
+
+// A whale's whole sketch, as a target.
+pub fn sketch_on_card(name: Str) -> Text { css("[aria-label='Sketch of {name}']") }
