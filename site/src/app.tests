@@ -24,13 +24,6 @@ test "the browser's own audio plays a song, and stops it" {
   expect advice(tab) == "Alba is singing…"
 }
 
-test "a damaged save gives way to a new game" {
-  tab = open_crossing()
-  tab.store(:local, "logbook", `{"sea":"ice","voyages":[]}`)
-  tab.reload()
-  expect listens(tab) == ["6 left", "4 left", "4 left", "4 left"]
-}
-
 test "listens are still counted when they can't be saved" with Speaker = FakeSpeaker {} {
   tab = open_crossing()
   tab.set_storage_full(true)

@@ -45,15 +45,15 @@ test "a first visit, and a save that can be read, bring no message" {
   expect messages(tab) == 0
 }
 
-// The first two open the page. The last three are in a tab that hasn't heard of the damage, and
+// The first three open the page. The last three are in a tab that hasn't heard of the damage, and
 // finds it only as it saves.
-type Meeting = reload | link | other_tab | move | change_of_sea | new_song
+type Meeting = reload | link | other_tab_then_reload | other_tab | move | change_of_sea | new_song
 
 fn meet_damage(tab: BrowserTab, damaged: Str, meeting: Meeting) {
   if meeting == :move { tab.click("New song") }
-  tab.store(:local, "logbook", damaged, is_heard: meeting == :other_tab)
+  tab.store(:local, "logbook", damaged, is_heard: meeting is :other_tab | :other_tab_then_reload)
   match meeting {
-    :reload => tab.reload()
+    :reload | :other_tab_then_reload => tab.reload()
     :link => tab.visit(lagoon_1.link)
     :other_tab => wait(100ms)
     :move => tab.paste("Notes on The Elder", "fall 1")
@@ -65,19 +65,28 @@ fn meet_damage(tab: BrowserTab, damaged: Str, meeting: Meeting) {
 test "however a save is damaged and found, the player keeps her game or is told that it has gone" {
   set_time_limit(120s)
   (tab, saved) = open_game_with_a_record()
-  damaged: Text =
-    each("", "null", saved[..saved.size - 1], saved.replace(`"solved":1`, `"solved":2`))
+  damaged: Text = each(
+    "",
+    "null",
+    saved[..saved.size - 1],
+    saved.replace(`"solved":1`, `"solved":2`),
+    `{"sea":"ice","voyages":[]}`,
+  )
   meeting = Meeting.all[each(0..Meeting.all.size)]
   meet_damage(tab, damaged, meeting)
-  (records, told) = if meeting is :reload | :link { (0, 1) } else { (1, 0) }
-  expect tab.count(css(".record")) == records and messages(tab) == told
+  is_lost = meeting is :reload | :link | :other_tab_then_reload
+  (record_count, told) = if is_lost { (0, 1) } else { (1, 0) }
+  expect tab.count(css(".record")) == record_count and messages(tab) == told
+  if is_lost {
+    expect listens(tab) == ["6 left", "4 left", "4 left", "4 left"]
+  }
 
   sail_to(tab, "The Open Deep")
   listen(tab, "The Elder")
   wait(1m)
   expect messages(tab) == told and tab.stored(:local, "logbook.unread") == damaged
   tab.reload()
-  expect tab.count(css(".record")) == records and messages(tab) == 0
+  expect tab.count(css(".record")) == record_count and messages(tab) == 0
 }
 
 test "the message stays dismissed while the new game can't be saved" {

@@ -3,7 +3,9 @@ import test_tabs { BrowserTab, css, open_tab, wait }
 import ./helpers/moves { place_all, place_and_reveal, wait_for_quiet }
 import ./helpers/puzzles { ice_77, lagoon_13 }
 import ./helpers/screen { advice, expect_ice_ribbons_to_line_up }
-import ./helpers/sketches { counts, elder_of_lagoon_13, pick, route_lines, sketch_lagoon_13, sketch_the_elder }
+import ./helpers/sketches {
+  counts, elder_of_lagoon_13, pick, route_lines, sketch_lagoon_13, sketch_the_elder,
+}
 import ./helpers/speakers { FakeSpeaker, played }
 import ./speaker { Speaker }
 
