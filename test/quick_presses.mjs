@@ -9,22 +9,8 @@ import { install_recorder } from "./helpers/recorder.mjs"
 
 const part = `[aria-label="The Elder's phrase 4, moan"]`
 
-const next_frame = page => page.run(() => new Promise(requestAnimationFrame))
 const label = page => page.run(() => document.querySelector(".pause").textContent)
 const is_list_open = page => page.run(() => document.querySelector("[role=option]") !== null)
-
-// Presses the middle of an element, whatever lies over it.
-async function press(page, selector, clickCount) {
-  const place = await page.run(selector => {
-    const { x, y, width, height } = document.querySelector(selector).getBoundingClientRect()
-    return { x: x + width / 2, y: y + height / 2 }
-  }, selector)
-  for (const type of ["mousePressed", "mouseReleased"]) {
-    await page.send("Input.dispatchMouseEvent", { type, ...place, button: "left", clickCount })
-  }
-
-  await next_frame(page)
-}
 
 // Each of these is pressed while the list is open, except the part, which opens it.
 const first_presses = [part, "[role=option]:last-child", ".prompt p", ".pause + button", ".pause"]
@@ -32,17 +18,16 @@ const first_presses = [part, "[role=option]:last-child", ".prompt p", ".pause + 
 await with_browser(async open => {
   // The recorder's clock stands still, so the song can't end meanwhile.
   const page = await open(ice_77.link, install_recorder)
-  const phone = { width: 360, height: 740, deviceScaleFactor: 1, mobile: true }
-  await page.send("Emulation.setDeviceMetricsOverride", phone)
+  await page.resize_to_a_phone()
   await page.begin_listen("The Elder")
   await page.wait_until(() => scrollY > 0)
   for (const first of first_presses) {
-    if (first !== part) await press(page, part, 1)
-    await press(page, first, 1)
+    if (first !== part) await page.press(part)
+    await page.press(first)
     assert.equal(await is_list_open(page), first === part)
     for (const count of [2, 3, 4]) {
       const before = await label(page)
-      await press(page, ".pause", count)
+      await page.press(".pause", { count })
       assert.notEqual(await label(page), before, `press ${count} was lost, after one on ${first}`)
       assert.equal(await is_list_open(page), false)
     }

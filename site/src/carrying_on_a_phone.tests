@@ -50,6 +50,18 @@ test "a finger that rests on a whale in the chart carries her, and a mouse needs
   expect route(tab) == "Gale Ember Fathom Alba Brine Coral" and scrolled(tab) == 0.0
 }
 
+test "a finger that only rests on a whale at the top of the screen moves neither her nor the page" {
+  tab = with_every_whale_placed()
+  scroll_page_to(tab, middle_of(tab, token("Alba")).y - 15.0)
+  (start, alba) = (scrolled(tab), middle_of(tab, token("Alba")))
+  expect start > 0.0 and alba.y.is_near(15.0, 1.0)
+  Pointer.finger.down(tab, alba)
+  wait(1500ms)
+  expect tab.count(css(".carried")) == 1
+  Pointer.finger.up(tab)
+  expect scrolled(tab) == start and route(tab) == "Gale Alba Fathom Ember Brine Coral"
+}
+
 test "whatever a swipe starts on, it scrolls, and changes neither the game nor what's playing" {
   set_time_limit(120s)
   (right, down, hesitation) = each((0.0, -120.0, 0ms), (20.0, 90.0, 100ms), (-30.0, 0.0, 0ms))

@@ -103,3 +103,19 @@ test "with every phrase of the largest sea wrong, all are listed and the ribbons
   expect not tab.overflows_horizontally(css("html, .reveal, .version, .hearing"))
   expect_ice_ribbons_to_line_up(tab)
 }
+
+test "in the last sea, one phrase that's sketched alone is corrected, and no sea comes next" {
+  tab = open_tab(ice_77.link)
+  pick(tab, "Alba's phrase 4, moan", "low growl")
+  pick(tab, "Alba's phrase 4, clicks", "3 clicks")
+  place_and_reveal(tab, ice_77.route)
+  tab.click("Hush")
+  expect tab.texts(css(".hearing p"))
+    == ["Phrase 4: you heard low growl and 3 clicks. It was falling cry and 2 clicks, twice."]
+  before = played().size
+  tab.click("Compare Alba's phrase 4")
+  wait_for_quiet(tab)
+  expect played()[before..] == ["Alba: growl . . .", "Alba: fall . . fall . ."]
+  expect tab.texts(css("#verdict")) == ["You followed the song all the way"]
+  expect tab.texts(css(".next button")) == ["Challenge a friend", "New song"]
+}

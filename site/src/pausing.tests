@@ -1,8 +1,8 @@
 // Pausing a listen. test/pausing.mjs hears the same from the real speaker.
 import test_tabs { BrowserTab, css, open_tab, wait }
 import ./helpers/moves { listen, open_guide, place_all, sail_to, wait_for_quiet }
-import ./helpers/puzzles { lagoon_13 }
-import ./helpers/screen { advice, announced, buttons, listens }
+import ./helpers/puzzles { ice_77, lagoon_13 }
+import ./helpers/screen { advice, announced, buttons, listens, singers }
 import ./helpers/sketches { pick, sketch_of }
 import ./helpers/speakers { TimedSpeaker, played, sung }
 import ./speaker { Speaker }
@@ -138,6 +138,22 @@ test "a pause in the middle of a moan waits for its clicks, and one in the last 
 
   expect sung() == ["The Elder: fall .", "The Elder: trill . .", "The Elder: growl . ."]
   expect buttons(tab) == ["Reveal"] and listens(tab)[0] == "5 left"
+}
+
+// Ember's high trill lasts from 5.3 to 6.15 seconds.
+test "the quickest singer finishes the moan that she's paused in, and goes on with just the rest" {
+  tab = open_tab(ice_77.link)
+  listen(tab, "The Elder")
+  tab.click("Listen to Ember")
+  wait(5900ms)
+  tab.click("Pause")
+  wait(1m)
+  expect sung()[1..] == ["Ember: rise . . rise . . dip . . trill"]
+    and advice(tab) == "Ember is waiting…"
+  tab.click("Go on")
+  wait_for_quiet(tab)
+  expect sung()[2..] == ["Ember: fall . . fall . ."]
+  expect singers(tab)[4] == "Ember" and listens(tab)[4] == "1 left"
 }
 
 test "a listen that's ended just after Go on never goes on" {

@@ -1,4 +1,4 @@
-import test_tabs { becomes_true, css, wait }
+import test_tabs { becomes_true, css, open_tab, wait }
 import ./helpers/moves { listen, place_all, place_and_reveal, wait_for_quiet }
 import ./helpers/puzzles { ice_13, lagoon_13, open_crossing }
 import ./helpers/screen { advice, expect_ice_ribbons_to_line_up, listens, on_chart }
@@ -50,6 +50,13 @@ test "the reveal gives the true order, each change, and where the player went wr
     "Alba at Turtle Cay",
     "Coral at Moon Atoll",
   ]
+}
+
+test "a change to an arching wail is told with the right article" {
+  tab = open_tab("/?sea=lagoon&song=14")
+  place_and_reveal(tab, ["Brine", "Gale", "Alba"])
+  expect tab.texts(css(".version h3")) == ["The Elder", "Brine", "Gale", "Alba"]
+  expect tab.texts(css(".what p")).last() == "Alba turned the level hum into an arching wail."
 }
 
 test "each ribbon has its version's moans and clicks, and a band for each change so far" {
@@ -216,6 +223,19 @@ test "a song, a phrase or a change plays when it's pressed, in place of what was
     "Coral: growl . .",
     "Coral: rise . .",
   ]
+}
+
+test "if the browser refuses to play a whole song, the bar says so, and a second press plays it" {
+  tab = open_tab(lagoon_13.link)
+  place_and_reveal(tab, lagoon_13.route)
+  tab.click("Hush")
+  before = played().size
+  Speaker.wake.answer_next(:unavailable)
+  tab.click("Play Alba's whole song")
+  expect played().size == before and advice(tab).starts_with("This browser wouldn't play any sound")
+  tab.click("Play Alba's whole song")
+  expect played()[before..] == ["Alba: fall . trill . trill . growl . ."]
+  expect advice(tab) == "Alba is singing…"
 }
 
 test "a change lights the phrase in the ribbon above, and then in its singer's" {

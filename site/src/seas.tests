@@ -3,7 +3,7 @@ import ./ear { orders_that_fit }
 import ./helpers/moves { listen, place_and_reveal, sail_to }
 import ./helpers/puzzles { lagoon_13, open_crossing }
 import ./helpers/screen { listens, records, singers }
-import ./helpers/speakers { FakeSpeaker }
+import ./helpers/speakers { FakeSpeaker, played }
 import ./speaker { Speaker }
 
 with test_tabs, Speaker = FakeSpeaker {}
@@ -64,6 +64,24 @@ test "a solved crossing is recorded once, and leads on to the next sea" {
   tab.click("On to Kelp Strait")
   expect records(tab) == ["1 of 1 solved"]
   expect tab.texts(css("[aria-selected=true] .title")) == ["Kelp Strait"]
+}
+
+test "The Open Deep's song 13 is played through, and leads on to the Long Ice" {
+  tab = open_tab("/?sea=deep&song=13")
+  listen(tab, "The Elder")
+  expect played() == ["The Elder: trill . . growl . . . dip . . . arch . ."]
+  place_and_reveal(tab, ["Drift", "Ember", "Fathom", "Alba", "Coral"])
+  expect tab.texts(css("#verdict")) == ["You followed the song all the way"]
+  expect tab.texts(css(".what p"))[1..] == [
+    "Drift dropped a click after the high trill.",
+    "Ember turned the dipping call into a level hum.",
+    "Fathom turned the low growl into a falling cry.",
+    "Alba repeated the phrase with the arching wail.",
+    "Coral dropped a click after the falling cry.",
+  ]
+  tab.click("On to The Long Ice")
+  expect tab.texts(css("[aria-selected=true] .title")) == ["The Long Ice"]
+  expect singers(tab).size == 7
 }
 
 test "a crossing with a mistake is recorded as unsolved" {

@@ -94,3 +94,21 @@ test "a broken link says so, and leaves the game as it was" {
   expect tab.has_text(css(".toast"), "That link doesn't lead to a song")
   expect singers(tab) == ["The Elder", "Alba", "Coral", "Ember"]
 }
+
+const largest_song = "/?sea=lagoon&song=4294967295"
+
+test "the largest song number opens, and is copied whole" {
+  tab = open_tab(largest_song)
+  place_and_reveal(tab, ["Ember", "Coral", "Drift"])
+  expect tab.texts(css("#verdict")) == ["You followed the song all the way"]
+  tab.click("Challenge a friend")
+  expect (tab.copied() else "").ends_with(largest_song)
+}
+
+test "the number after the largest leads to no song" {
+  tab = open_tab(largest_song)
+  expect tab.count(css(".toast")) == 0
+  tab.visit("/?sea=lagoon&song=4294967296")
+  expect tab.has_text(css(".toast"), "That link doesn't lead to a song, so here's one of your own.")
+  expect singers(tab) == ["The Elder", "Coral", "Drift", "Ember"]
+}

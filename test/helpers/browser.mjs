@@ -128,6 +128,28 @@ async function open_page(send, site, address, prepare) {
   const is_singing = () => document.querySelector(".singing") !== null
   const is_quiet = () => !document.querySelector(".prompt").textContent.includes("Hush")
 
+  const next_frame = () => run(() => new Promise(requestAnimationFrame))
+
+  // Unlike `click`, this presses the screen, at the middle of an element, whatever lies over it.
+  // A mouse's `count` is 2 for the second half of a double press, and so on.
+  async function press(selector, { pointer = "mouse", count = 1 } = {}) {
+    const point = await run(selector => {
+      const { x, y, width, height } = document.querySelector(selector).getBoundingClientRect()
+      return { x: x + width / 2, y: y + height / 2 }
+    }, selector)
+    if (pointer === "finger") {
+      await send("Input.dispatchTouchEvent", { type: "touchStart", touchPoints: [point] }, sessionId)
+      await send("Input.dispatchTouchEvent", { type: "touchEnd", touchPoints: [] }, sessionId)
+    } else {
+      for (const type of ["mousePressed", "mouseReleased"]) {
+        const event = { type, ...point, button: "left", clickCount: count }
+        await send("Input.dispatchMouseEvent", event, sessionId)
+      }
+    }
+
+    await next_frame()
+  }
+
   // The stop has to be empty, and the whale off the route.
   async function place(name, stop) {
     const before = await run(() => document.querySelectorAll(".token").length)
@@ -145,15 +167,19 @@ async function open_page(send, site, address, prepare) {
   return {
     run,
     wait_until,
+    next_frame,
     click,
+    press,
     place,
     reveal,
     async place_and_reveal(route) {
       for (const [index, name] of route.entries()) await place(name, index + 1)
       await reveal()
     },
-    // Sends a command of the DevTools protocol to this page.
-    send: (method, params) => send(method, params, sessionId),
+    async resize_to_a_phone() {
+      const phone = { width: 360, height: 740, deviceScaleFactor: 1, mobile: true }
+      await send("Emulation.setDeviceMetricsOverride", phone, sessionId)
+    },
     is_quiet: () => run(is_quiet),
     // Picks a moan or a count of clicks for one part of a sketch.
     async pick(part, choice) {
