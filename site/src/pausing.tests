@@ -188,6 +188,19 @@ test "if the sound won't start again, the page says so and the whale goes on wai
   expect advice(tab).starts_with("Hear the others") and listens(tab)[0] == "5 left"
 }
 
+test "the warning at Go on is only in the bar, and ends with its listen" {
+  tab = open_tab(lagoon_13.link)
+  pause_after_the_first_phrase(tab)
+  Speaker.wake.answer_next(:unavailable)
+  tab.click("Go on")
+  open_guide(tab)
+  expect tab.texts(css(".warning")) == ["The sound wouldn't start. Try again."]
+  tab.click("Back to the sea")
+  expect buttons(tab) == ["Go on", "Hush", "Reveal"]
+  sail_to(tab, "Kelp Strait")
+  expect tab.count(css(".warning")) == 0
+}
+
 // Each gives the time until the next press, which is under two seconds.
 type Gaps = List<u8> where it.size <= 12
 

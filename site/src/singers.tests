@@ -1,5 +1,5 @@
 import test_tabs { BoundingBox, BrowserTab, css, open_tab, wait }
-import ./helpers/moves { listen, place_all, sail_to, wait_for_quiet }
+import ./helpers/moves { listen, open_guide, place_all, sail_to, wait_for_quiet }
 import ./helpers/puzzles { ice_13, open_crossing }
 import ./helpers/screen { advice, listens, singers }
 import ./helpers/speakers { FakeSpeaker, played }
@@ -105,6 +105,17 @@ test "a browser that makes no sound costs no listen, and the page says so" {
   expect listens(tab)[0] == "6 left"
   tab.click("Listen to The Elder")
   expect advice(tab) == "The Elder is singing…"
+}
+
+test "the warning that there's no sound lasts until there is some" {
+  tab = open_crossing()
+  Speaker.wake.answer_next(:unavailable)
+  tab.click("Listen to The Elder")
+  sail_to(tab, "Kelp Strait")
+  open_guide(tab)
+  expect tab.count(css(".prompt .warning")) == 1 and tab.count(css(".guide .warning")) == 1
+  tab.click("level hum")
+  expect tab.count(css(".warning")) == 0
 }
 
 test "a listen that has been spent is played, even if the browser would now say no" {
