@@ -10,7 +10,7 @@ var has_scrolled = false
 // This watches the page move, and not the player's hands, so it needs no list of the ways to
 // scroll. It starts afresh when something is played after a silence, as Every change always is.
 task watch_scrolling {
-  run while game.round.is_revealed and playback.is_playing
+  run while game.round.is_revealed and playback.is_busy
 
   (@left_at, @has_scrolled) = (none, false)
 

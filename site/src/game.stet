@@ -19,9 +19,6 @@ pub live voyage = @logbook.voyage(@logbook.sea)
 pub live round = @voyage.round
 pub live answer = @round.answer()
 
-// From the press of Listen until that song ends or is hushed.
-pub live is_listening = listen.running or playback.is_paid_for
-
 // Six digits are plenty, and are short enough to read out.
 fn new_seed() -> Seed { u32(Random.below(1_000_000)) }
 
@@ -65,7 +62,7 @@ fn make_move<R: Owned>(move: pure fn(edit Logbook) -> R) -> R? {
 pub action listen(whale: Whale) {
   skip if running
 
-  if playback.is_playing or not await playback.wake() { return }
+  if playback.is_busy or not await playback.wake() { return }
   some(some(phrases)) = make_move(it => it.listen(whale)) else return
   playback.play([excerpt.unseen_song(whale, phrases)])
 }

@@ -23,7 +23,7 @@ pub view Help() {
   var is_open = false
 
   fn close() {
-    if not playback.is_paid_for { playback.stop() }
+    if not playback.is_in_a_listen { playback.stop() }
     @is_open = false
   }
 
@@ -88,7 +88,7 @@ view Guide() {
     <strong>"Go on"</strong>
     ". That costs no listen, so pause as often as you like."
   </p>
-  if playback.is_sound_missing {
+  if playback.refusal == :to_begin {
     <p role="alert" class="warning">"This browser wouldn't play any sound."</p>
   }
 }
@@ -98,8 +98,8 @@ view Sample(name: Str, excerpts: List<Excerpt>, children: view()) {
   <button
     class.playing={playback.caption == excerpts[0].caption}
     aria-label={name}
-    aria-disabled={playback.is_paid_for}
-    on.click={if not playback.is_paid_for { playback.play(excerpts) }}
+    aria-disabled={playback.is_in_a_listen}
+    on.click={if not playback.is_in_a_listen { playback.play(excerpts) }}
   >
     <Icon name={icons.play}/>
     children()

@@ -7,11 +7,14 @@ import ./playback
 import ./wording { describe_misfit }
 
 pub view Prompt() {
-  live is_announced = not game.is_listening or playback.is_stuck
+  // A screen reader mustn't talk from the press of Listen until that song ends or is hushed, except
+  // to warn that Go on has failed.
+  live is_announced =
+    not (game.listen.running or playback.is_in_a_listen) or playback.refusal == :to_go_on
 
   <div class="prompt">
-    // A screen reader mustn't talk over a listen, so meanwhile the words are outside the status.
-    <p class.warning={playback.is_sound_missing or playback.is_stuck}>
+    // Words that aren't to be announced stay on the screen, outside the status.
+    <p class.warning={playback.refusal is not none}>
       <span role="status">
         if @is_announced { {@advice} }
       </span>
@@ -20,19 +23,17 @@ pub view Prompt() {
 
     // Each of these buttons does two jobs, so that it keeps the keyboard's focus from one to the
     // other.
-    if playback.is_paid_for and not game.round.is_revealed {
+    if playback.is_in_a_listen and not game.round.is_revealed {
       // A press counts even if it comes hard on one that has opened or closed a sketch's list.
       <button class="pause" data-allow-double-press="" on.click={pause_or_go_on()}>
         <Icon name={if playback.is_waiting { icons.play } else { icons.pause }}/>
         if playback.is_waiting { "Go on" } else { "Pause" }
       </button>
     }
-    if playback.is_playing or game.round.is_revealed {
-      <button
-        on.click={if playback.is_playing { playback.stop() } else { game.play_every_change() }}
-      >
-        <Icon name={if playback.is_playing { icons.square } else { icons.play }}/>
-        if playback.is_playing { "Hush" } else { "Every change" }
+    if playback.is_busy or game.round.is_revealed {
+      <button on.click={if playback.is_busy { playback.stop() } else { game.play_every_change() }}>
+        <Icon name={if playback.is_busy { icons.square } else { icons.play }}/>
+        if playback.is_busy { "Hush" } else { "Every change" }
       </button>
     }
     if not game.round.is_revealed {
@@ -50,9 +51,9 @@ fn pause_or_go_on() {
 
 live misfits = fit.misfits(game.voyage.sketches, game.round.sea(), game.round.guess)
 
-live advice = if playback.is_sound_missing {
+live advice = if playback.refusal == :to_begin {
   "This browser wouldn't play any sound, so no listen was spent. Try again, or try another one."
-} else if playback.is_stuck {
+} else if playback.refusal == :to_go_on {
   "The sound wouldn't start. Try again."
 } else if playback.caption is some(caption) {
   caption

@@ -38,14 +38,12 @@ view Card(whale: Whale) {
 // The button isn't `disabled`, since that would take the keyboard's focus away at every listen.
 // Nor is it `aria-disabled` for its own song, or a screen reader would say so over the first moan.
 view ListenButton(whale: Whale) {
-  live is_being_heard = playback.is_paid_for and playback.singer == whale
-
   <button
     class="listen"
     class.first={whale == :elder and game.round.heard.is_empty()}
     aria-label="Listen to {whale.title}"
     aria-disabled={
-      not @is_being_heard and (playback.is_playing or not game.round.can_listen(whale))
+      playback.listened_to != whale and (playback.is_busy or not game.round.can_listen(whale))
     }
     on.click={game.listen(whale)}
   >

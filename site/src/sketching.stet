@@ -13,7 +13,7 @@ pub view Sketch(whale: Whale) {
   // A listen is too short to spend on scrolling. This waits a moment, or the second half of a
   // double press on Listen would land on a part.
   task come_into_view {
-    run while playback.is_paid_for and playback.singer == whale
+    run while playback.listened_to == whale
 
     await sleep(300ms)
     Window.scroll_into_view("sketch-{whale.name}")
