@@ -2,7 +2,7 @@
 import ./crossing { Crossing }
 import ./song { Phrase, Song }
 import ./whale { Whale }
-import ./wording { describe_change, describe_phrase }
+import ./wording { describe_change, describe_phrase, describe_singing }
 
 // One phrase of one ribbon.
 pub data Cell { stop: Int, phrase: Int }
@@ -38,15 +38,15 @@ pub fn unseen_song(voice: Whale, take phrases: Song) -> Excerpt {
   // Only the sound depends on the song.
   claim result.caption == "{voice.title} is singing…" and result.playheads().is_empty()
 
-  Excerpt { voice, phrases, caption: "{voice.title} is singing…", is_paid_for: true }
+  Excerpt { voice, phrases, caption: describe_singing(voice), is_paid_for: true }
 }
 
 pub fn whole_song(answer: Crossing, stop: Int) -> Excerpt {
   claim result.voice == answer.route[stop] and result.phrases == answer.lineage.versions[stop]
   claim result.drawn_at == some(Cell { stop, phrase: 0 }) and not result.is_paid_for
 
-  song = unseen_song(answer.route[stop], answer.lineage.versions[stop])
-  Excerpt { ..song, drawn_at: Cell { stop, phrase: 0 }, is_paid_for: false }
+  (voice, phrases) = (answer.route[stop], answer.lineage.versions[stop])
+  Excerpt { voice, phrases, caption: describe_singing(voice), drawn_at: Cell { stop, phrase: 0 } }
 }
 
 pub fn one_phrase(answer: Crossing, cell: Cell) -> Excerpt {

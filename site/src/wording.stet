@@ -2,6 +2,9 @@
 import ./crossing { Crossing }
 import ./fit { Misfit }
 import ./song { Phrase }
+import ./whale { Whale }
+
+pub fn describe_singing(whale: Whale) -> Text { "{whale.title} is singing…" }
 
 pub fn describe_clicks(clicks: Int) -> Text {
   if clicks == 0 { "no clicks" } else { clicks.with_noun("click", "clicks") }
