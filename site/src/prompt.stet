@@ -1,9 +1,9 @@
 // The bar that says what's happening, or what to do next.
 import icons { Icon }
 import widgets/menus
-import ./fit
 import ./game
 import ./playback
+import ./route_check
 import ./wording { describe_misfit }
 
 pub view Prompt() {
@@ -49,8 +49,6 @@ fn pause_or_go_on() {
   if playback.is_waiting { playback.go_on() } else { playback.pause() }
 }
 
-live misfits = fit.misfits(game.voyage.sketches, game.round.sea(), game.round.guess)
-
 live advice = if playback.refusal == :to_begin {
   "This browser wouldn't play any sound, so no listen was spent. Try again, or try another one."
 } else if playback.refusal == :to_go_on {
@@ -65,7 +63,7 @@ live advice = if playback.refusal == :to_begin {
   "Hear the others, and drag each to a stop or press its number. One change is stop 1, two is stop 2…"
 } else if game.round.empty_stops() > 0 {
   "{game.round.empty_stops().with_noun("whale", "whales")} still to place."
-} else if @misfits.first() is some(misfit) {
+} else if route_check.misfits.first() is some(misfit) {
   describe_misfit(misfit)
 } else {
   "Every whale has a stop. Is that the way the song went?"

@@ -5,7 +5,8 @@ import ./figure { Figure }
 import ./game
 import ./playback
 import ./round { listens_allowed }
-import ./sketching { RouteCheck, Sketch }
+import ./route_check { RouteCheck }
+import ./sketching { Sketch }
 import ./whale { Whale }
 
 pub view Singers() {

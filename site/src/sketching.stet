@@ -7,7 +7,7 @@ import ./game
 import ./playback
 import ./song { Moan, most_clicks }
 import ./whale { Whale }
-import ./wording { describe_clicks, describe_misfit }
+import ./wording { describe_clicks }
 
 pub view Sketch(whale: Whale) {
   // A listen is too short to spend on scrolling. This waits a moment, or the second half of a
@@ -28,20 +28,6 @@ pub view Sketch(whale: Whale) {
     </p>
     for phrase in 0..game.round.sea().phrases { <Row whale={whale} phrase={phrase}/> }
   </div>
-}
-
-// What the sketches say of the route. It isn't a live region, since it changes during listens.
-pub view RouteCheck() {
-  live sea = game.round.sea()
-
-  <ul class="route-check" aria-label="Your route, by your sketches" style.--pairs={@sea.stops}>
-    for misfit in fit.misfits(game.voyage.sketches, @sea, game.round.guess) {
-      <li class="misfit">{describe_misfit(misfit)}</li>
-    }
-    if fit.fits(game.voyage.sketches, @sea, game.round.guess) {
-      <li class="fits">"Your sketches fit this route."</li>
-    }
-  </ul>
 }
 
 view Row(whale: Whale, phrase: Int) {
