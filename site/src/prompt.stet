@@ -1,7 +1,7 @@
 // The bar that says what's happening, or what to do next.
 import icons { Icon }
-import widgets/menus
 import ./game
+import ./pause_button { PauseButton }
 import ./playback
 import ./route_check
 import ./wording { describe_misfit }
@@ -21,15 +21,9 @@ pub view Prompt() {
       if not @is_announced { {@advice} }
     </p>
 
-    // Each of these buttons does two jobs, so that it keeps the keyboard's focus from one to the
-    // other.
-    if playback.is_in_a_listen and not game.round.is_revealed {
-      // A press counts even if it comes hard on one that has opened or closed a sketch's list.
-      <button class="pause" data-allow-double-press="" on.click={pause_or_go_on()}>
-        <Icon name={if playback.is_waiting { icons.play } else { icons.pause }}/>
-        if playback.is_waiting { "Go on" } else { "Pause" }
-      </button>
-    }
+    if playback.is_in_a_listen and not game.round.is_revealed { <PauseButton class="pause"/> }
+
+    // This button does two jobs, so that it keeps the keyboard's focus from one to the other.
     if playback.is_busy or game.round.is_revealed {
       <button on.click={if playback.is_busy { playback.stop() } else { game.play_every_change() }}>
         <Icon name={if playback.is_busy { icons.square } else { icons.play }}/>
@@ -42,11 +36,6 @@ pub view Prompt() {
       </button>
     }
   </div>
-}
-
-fn pause_or_go_on() {
-  menus.close_menu()
-  if playback.is_waiting { playback.go_on() } else { playback.pause() }
 }
 
 live advice = if playback.refusal == :to_begin {

@@ -39,12 +39,6 @@
 .twice input { width: 0.8125rem; height: 0.8125rem; margin: 0; }
 .twice input:not(:checked) { background: none; }
 
-/* During a listen, a list moves up just far enough to clear Pause. `--foot` is a little below where it
-   would have ended, and the available height runs from its part to 5px short of the window's edge. */
-.parts :global(.floating-panel) { translate: 0 min(0px, var(--pause-top) - var(--foot)); }
-.parts :global([data-side="top"]) { --foot: calc(var(--available-height) + 10px); }
-.parts :global([data-side="bottom"]) { --foot: calc(100dvh - var(--available-height) + 100%); }
-
 @media (pointer: coarse) {
   .part { height: 2.75rem; }
 }

@@ -1,9 +1,8 @@
 // The sketch on a whale's card, which has a row for each phrase.
-import browser
-import page
 import widgets/menus
 import ./fit
 import ./game
+import ./pause_button { WayToPause }
 import ./playback
 import ./song { Moan, most_clicks }
 import ./whale { Whale }
@@ -99,25 +98,4 @@ view Picker(whale: Whale, name: Str, words: Str, is_set: Bool, on.clear, childre
       if whale == :elder { "Leave blank" } else { "Follow the Elder" }
     </menus.Option>
   </menus.Select>
-}
-
-// Keeps Pause within reach, for as long as the list that this is drawn in is open.
-view WayToPause() {
-  task follow_pause {
-    await next_draw()
-    await page.watch_rect(".pause", pause => make_way(pause))
-  }
-}
-
-fn make_way(pause: page.Rect?) {
-  // A backdrop over the whole window takes every press outside the list, so it needs a hole.
-  hole = pause.map(it => "M{it.x} {it.y}h{it.width}v{it.height}H{it.x}Z") else ""
-  set_style(".floating-backdrop", "clip-path", "path(evenodd, 'M0 0H99999V99999H0Z{hole}')")
-
-  // This is kept when the song ends, so that the list doesn't move under a finger.
-  if pause is some(box) { set_style(".floating-panel", "--pause-top", "{box.y}px") }
-}
-
-fn set_style(selector: Str, property: Str, value: Str) {
-  document.query_selector(selector)?.as<HTMLElement>()?.style.set_property(property, value)
 }
