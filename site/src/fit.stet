@@ -10,8 +10,9 @@ import ./whale { Whale }
 // Two whales at neighboring stops, of which the later can't have learned from the earlier.
 pub data Misfit { earlier: Whale, key later: Whale }
 
-// The Elder's song and this whale's, or none unless hers is complete and this one is sketched.
-fn songs(sketches: Sketches, sea: Sea, whale: Whale) -> (Song, Song)? {
+// The Elder's song and this whale's, both as they're sketched. It's none unless hers is complete
+// and this one is sketched.
+fn songs_to_compare(sketches: Sketches, sea: Sea, whale: Whale) -> (Song, Song)? {
   claim (result is not none) == is_checked(sketches, sea, whale)
   claim if result is some((original, song)) {
     sketches.song(sea, :elder) == original and sketches.song(sea, whale) == song
@@ -22,29 +23,30 @@ fn songs(sketches: Sketches, sea: Sea, whale: Whale) -> (Song, Song)? {
   (original, try sketches.song(sea, whale))
 }
 
-fn parts_that_differ(a: Phrase, b: Phrase) -> Int {
+fn differing_parts_in_phrase(a: Phrase, b: Phrase) -> Int {
   Int(a.moan != b.moan) + Int(a.clicks != b.clicks) + Int(a.is_repeated != b.is_repeated)
 }
 
-fn count_changes(original: [Phrase], song: [Phrase]) -> Int {
+fn differing_parts_in_song(original: [Phrase], song: [Phrase]) -> Int {
   require song.size == original.size
-  claim result == distance(original, song)
+  claim result == parts_apart(original, song)
 
   var count = 0
-  for at, phrase in song { count += parts_that_differ(original[at], phrase) }
+  for at, phrase in song { count += differing_parts_in_phrase(original[at], phrase) }
   count
 }
 
-// How many parts of a whale's sketch differ from the Elder's, or none if no count is to be shown.
-pub fn changes(sketches: Sketches, sea: Sea, whale: Whale) -> Int? {
+// The count of changes on a whale's card, which is how many parts of her sketch differ from the
+// Elder's. It's none if the card is to show no count.
+pub fn count_to_show(sketches: Sketches, sea: Sea, whale: Whale) -> Int? {
   claim (result is not none) == (whale != :elder and is_checked(sketches, sea, whale))
   claim if result is some(count) {
-    count == distance(song_of(sketches, sea, :elder), song_of(sketches, sea, whale))
+    count == parts_apart(sketched_song(sketches, sea, :elder), sketched_song(sketches, sea, whale))
   }
 
   if whale == :elder { return none }
-  (original, song) = try songs(sketches, sea, whale)
-  count_changes(original, song)
+  (original, song) = try songs_to_compare(sketches, sea, whale)
+  differing_parts_in_song(original, song)
 }
 
 // Whether the later phrase keeps the earlier one's changes, and adds only what a singer could.
@@ -63,7 +65,7 @@ fn can_follow(original: [Phrase], earlier: [Phrase], later: [Phrase]) -> Bool {
     if not carries_on(original[at], earlier[at], phrase) { return false }
   }
 
-  count_changes(original, later) == count_changes(original, earlier) + 1
+  differing_parts_in_song(original, later) == differing_parts_in_song(original, earlier) + 1
 }
 
 fn misfit_at(sketches: Sketches, sea: Sea, guess: [Whale?], stop: Int) -> Misfit? {
@@ -74,8 +76,8 @@ fn misfit_at(sketches: Sketches, sea: Sea, guess: [Whale?], stop: Int) -> Misfit
   }
 
   (earlier, later) = (try guess[stop - 1], try guess[stop])
-  (original, learned) = try songs(sketches, sea, earlier)
-  (_, sung) = try songs(sketches, sea, later)
+  (original, learned) = try songs_to_compare(sketches, sea, earlier)
+  (_, sung) = try songs_to_compare(sketches, sea, later)
   if can_follow(original, learned, sung) { none } else { Misfit { earlier, later } }
 }
 
@@ -100,7 +102,7 @@ pub fn fits(sketches: Sketches, sea: Sea, guess: [Whale?]) -> Bool {
     == (every placed in guess { placed is some(whale) and is_checked(sketches, sea, whale) }
       and every stop in 1..guess.size { not fails_at(sketches, sea, guess, stop) })
 
-  guess.all(placed => placed is some(whale) and songs(sketches, sea, whale) is not none)
+  guess.all(placed => placed is some(whale) and songs_to_compare(sketches, sea, whale) is not none)
     and misfits(sketches, sea, guess).is_empty()
 }
 
@@ -111,18 +113,20 @@ spec fn is_checked(sketches: Sketches, sea: Sea, whale: Whale) -> Bool {
   }
 }
 
-spec fn song_of(sketches: Sketches, sea: Sea, whale: Whale) -> [Phrase] {
+// What the player thinks that this whale sang.
+spec fn sketched_song(sketches: Sketches, sea: Sea, whale: Whale) -> [Phrase] {
   sketches.song(sea, whale) else []
 }
 
-// How many parts differ. Clicks are one part, however far apart they are.
-spec fn distance(a: [Phrase], b: [Phrase]) -> Int {
+// How many parts differ. Clicks are one part, however far apart they are, whereas lineage.stet's
+// `distance` counts each click.
+spec fn parts_apart(a: [Phrase], b: [Phrase]) -> Int {
   require a.size == b.size
 
-  range_list(0, a.size).sum(at => phrase_distance(a[at], b[at]))
+  range_list(0, a.size).sum(at => phrase_parts_apart(a[at], b[at]))
 }
 
-spec fn phrase_distance(a: Phrase, b: Phrase) -> Int {
+spec fn phrase_parts_apart(a: Phrase, b: Phrase) -> Int {
   Int(a.moan != b.moan) + Int(a.clicks != b.clicks) + Int(a.is_repeated != b.is_repeated)
 }
 
@@ -131,14 +135,15 @@ spec fn phrase_distance(a: Phrase, b: Phrase) -> Int {
 spec fn follows(original: [Phrase], earlier: [Phrase], later: [Phrase]) -> Bool {
   require earlier.size == original.size and later.size == original.size
 
-  distance(original, later) == distance(original, earlier) + 1 and every at, first in original {
-    (was, now) = (earlier[at], later[at])
-    (was.moan == first.moan or now.moan == was.moan)
-      and (was.clicks == first.clicks or now.clicks == was.clicks)
-      and (was.is_repeated == first.is_repeated or now.is_repeated == was.is_repeated)
-      and (now == was or not was.is_repeated)
-      and (now.clicks == was.clicks or now.clicks == was.clicks - 1)
-  }
+  parts_apart(original, later) == parts_apart(original, earlier) + 1
+    and every at, first in original {
+      (was, now) = (earlier[at], later[at])
+      (was.moan == first.moan or now.moan == was.moan)
+        and (was.clicks == first.clicks or now.clicks == was.clicks)
+        and (was.is_repeated == first.is_repeated or now.is_repeated == was.is_repeated)
+        and (now == was or not was.is_repeated)
+        and (now.clicks == was.clicks or now.clicks == was.clicks - 1)
+    }
 }
 
 spec fn fails_at(sketches: Sketches, sea: Sea, guess: [Whale?], stop: Int) -> Bool {
@@ -148,9 +153,9 @@ spec fn fails_at(sketches: Sketches, sea: Sea, guess: [Whale?], stop: Int) -> Bo
   is_checked(sketches, sea, earlier)
     and is_checked(sketches, sea, later)
     and not follows(
-      song_of(sketches, sea, :elder),
-      song_of(sketches, sea, earlier),
-      song_of(sketches, sea, later),
+      sketched_song(sketches, sea, :elder),
+      sketched_song(sketches, sea, earlier),
+      sketched_song(sketches, sea, later),
     )
 }
 
@@ -163,7 +168,7 @@ spec fn are_right(sketches: Sketches, truth: Crossing) -> Bool {
 // If all the sketches are right, each whale's count is its stop,
 pub proof fn right_sketches_count_the_stops(sketches: Sketches, truth: Crossing, stop: Int) {
   require are_right(sketches, truth) and 1 <= stop < truth.route.size
-  claim changes(sketches, truth.sea, truth.route[stop]) == some(stop)
+  claim count_to_show(sketches, truth.sea, truth.route[stop]) == some(stop)
 
   each_version_follows(truth.lineage, stop)
 }
@@ -184,7 +189,7 @@ pub proof fn only_the_true_route_fits(sketches: Sketches, truth: Crossing, guess
   (sea, versions) = (truth.sea, truth.lineage.versions)
   prove every stop, whale in truth.route {
     is_checked(sketches, sea, whale)
-      and distance(versions[0], song_of(sketches, sea, whale)) == stop
+      and parts_apart(versions[0], sketched_song(sketches, sea, whale)) == stop
   } by {
     a_right_sketch_is_checked(sketches, truth, stop)
   }
@@ -202,14 +207,14 @@ pub proof fn only_the_true_route_fits(sketches: Sketches, truth: Crossing, guess
 proof fn a_right_sketch_is_checked(sketches: Sketches, truth: Crossing, stop: Int) {
   require are_right(sketches, truth) and 0 <= stop < truth.route.size
   claim is_checked(sketches, truth.sea, truth.route[stop])
-  claim distance(truth.lineage.versions[0], truth.lineage.versions[stop]) == stop
+  claim parts_apart(truth.lineage.versions[0], truth.lineage.versions[stop]) == stop
 
   each_version_follows(truth.lineage, stop)
 }
 
 proof fn each_version_follows(lineage: Lineage, stop: Int) {
   require 0 <= stop < lineage.versions.size
-  claim distance(lineage.versions[0], lineage.versions[stop]) == stop
+  claim parts_apart(lineage.versions[0], lineage.versions[stop]) == stop
   claim stop == 0
     or follows(lineage.versions[0], lineage.versions[stop - 1], lineage.versions[stop])
 
@@ -220,7 +225,7 @@ proof fn each_version_follows(lineage: Lineage, stop: Int) {
   sum_differs_at(
     range_list(0, original.size),
     lineage.edits[stop - 1].phrase,
-    at => phrase_distance(original[at], before[at]),
-    at => phrase_distance(original[at], after[at]),
+    at => phrase_parts_apart(original[at], before[at]),
+    at => phrase_parts_apart(original[at], after[at]),
   )
 }

@@ -28,7 +28,7 @@ test "right sketches count each whale's stop and fit the true route, but not wit
   (sketches, route) = (right_sketches(crossing), crossing.route.map(whale => some(whale)))
   expect fits(sketches, sea, route)
   for stop in 1..=sea.stops {
-    expect changes(sketches, sea, crossing.route[stop]) == stop
+    expect count_to_show(sketches, sea, crossing.route[stop]) == stop
     for other in 1..stop {
       var guess = copy route
       guess.swap(stop, other)
@@ -37,7 +37,8 @@ test "right sketches count each whale's stop and fit the true route, but not wit
   }
 }
 
-// The model goes by the ticket's words. A change is a part that differs, with its new value.
+// The model goes by README.md's rule for checking a route, and shares no code with fit.stet. A
+// change is a part that differs, with its new value.
 fn listed_changes(original: [Phrase], song: [Phrase]) -> List<(Int, Setting)> {
   var listed = List<(Int, Setting)>()
   for at, phrase in song {
@@ -79,7 +80,7 @@ test "every pair of small sketches is counted and judged as the model does" {
   original = [Phrase { moan: :hum, clicks: each(0, 1, 2, 3) }, rise]
   all = two_phrase_songs()
   for earlier in all {
-    expect count_changes(original, earlier) == listed_changes(original, earlier).size
+    expect differing_parts_in_song(original, earlier) == listed_changes(original, earlier).size
     for later in all {
       expect can_follow(original, earlier, later) == model_can_follow(original, earlier, later)
     }
@@ -89,7 +90,7 @@ test "every pair of small sketches is counted and judged as the model does" {
 test "nothing is counted or checked while one of the Elder's parts is blank" {
   var sketches = right_sketches(Crossing(:lagoon, 13))
   sketches.set(:elder, each(0..3), each(Setting.moan(none), Setting.clicks(none)))
-  expect Whale.all.all(whale => changes(sketches, :lagoon, whale) is none)
+  expect Whale.all.all(whale => count_to_show(sketches, :lagoon, whale) is none)
   expect misfits(sketches, :lagoon, [:elder, :coral, :alba, :ember]).is_empty()
   expect not fits(sketches, :lagoon, [:elder, :ember, :alba, :coral])
 }

@@ -21,7 +21,7 @@ pub view Sketch(whale: Whale) {
   <div id="sketch-{whale.name}" class="sketch" role="group" aria-label="Sketch of {whale.title}">
     <p class="heading">
       "Sketch"
-      if fit.changes(game.voyage.sketches, game.round.sea(), whale) is some(count) {
+      if fit.count_to_show(game.voyage.sketches, game.round.sea(), whale) is some(count) {
         <span class="changes">{count.with_noun("change", "changes")}</span>
       }
     </p>
