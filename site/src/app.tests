@@ -1,8 +1,8 @@
 import test_tabs { css, open_tab, wait }
-import ./helpers/moves { open_guide, place_and_reveal }
-import ./helpers/puzzles { open_crossing }
+import ./helpers/moves { listen, open_guide, place_and_reveal }
+import ./helpers/puzzles { lagoon_13, open_crossing }
 import ./helpers/screen { advice, listens, singers }
-import ./helpers/speakers { FakeSpeaker }
+import ./helpers/speakers { FakeSpeaker, played }
 import ./sea { Sea }
 
 with test_tabs
@@ -11,6 +11,19 @@ test "a first visit offers a crossing of the lagoon" {
   tab = open_tab("/")
   expect listens(tab) == ["6 left", "4 left", "4 left", "4 left"]
   expect advice(tab) == "Turn your sound on, and listen to the Elder, who sings the original."
+}
+
+test "README.md's round goes as it's shown, from link to verdict" with Speaker = FakeSpeaker {} {
+  tab = open_tab(lagoon_13.link)
+  for name in singers(tab) { listen(tab, name) }
+  expect played() == [
+    "The Elder: fall . trill . . growl . .",
+    "Alba: fall . trill . trill . growl . .",
+    "Coral: fall . trill . trill . rise . .",
+    "Ember: fall . trill . growl . .",
+  ]
+  place_and_reveal(tab, ["Ember", "Alba", "Coral"])
+  expect tab.texts(css("#verdict")) == ["You followed the song all the way"]
 }
 
 test "the browser's own audio plays a song, and stops it" {
